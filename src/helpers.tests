@@ -1,0 +1,7 @@
+// Short ways to write values in tests.
+import big { Integer }
+import ./fraction { Fraction }
+
+pub fn ratio(top: Int, bottom: Int) -> Fraction {
+  Fraction(Integer.from_int(top), Integer.from_int(bottom))
+}
