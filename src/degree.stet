@@ -13,6 +13,8 @@ pub fn Degree.zero() -> Degree { Degree { fraction: Fraction.whole(0) } }
 
 pub fn Degree.one() -> Degree { Degree { fraction: Fraction.whole(1) } }
 
+pub fn Degree.half() -> Degree { Degree.share(Fraction.whole(1), Fraction.whole(1)) }
+
 // Returns part / (part + rest).
 pub fn Degree.share(part: Fraction, rest: Fraction) -> Degree {
   require part.sign() >= 0, rest.sign() >= 0, part.sign() > 0 or rest.sign() > 0
