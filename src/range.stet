@@ -1,9 +1,14 @@
 // Stretches of a scale, such as a variable's declared range or the slope of a word.
+import ./decimals
 import ./degree { Degree }
 import ./fraction { Fraction, at_most }
 
 pub type Range { pub readonly low: Fraction, pub readonly high: Fraction }
   claim not at_most(@high, @low)
+
+pub Range is Shown {
+  fn text(self) -> Text { "{decimals.exact(@low)} to {decimals.exact(@high)}" }
+}
 
 // Returns none unless `low` is below `high`.
 pub fn Range.of(low: Fraction, high: Fraction) -> Range? {

@@ -1,0 +1,116 @@
+// The variables that a rule file declares, and their words.
+import ./range { Range }
+import ./shape { Shape }
+import ./tokens { Mistake, Tokens }
+
+// An input is measured, an output is set, and a state only links one rule to another.
+pub type Role = input | state | output
+
+pub data Word { variable: Text, name: Text, role: Role }
+
+pub Word is Shown {
+  fn text(self) -> Text { "{@variable} is {@name}" }
+}
+
+// An input or an output. `shapes` has each of its words, by number.
+pub data Variable { name: Text, unit: Text?, range: Range, shapes: Map<Size, Shape> }
+
+pub type Vocabulary {
+  pub readonly inputs: List<Variable> = [],
+  pub readonly outputs: List<Variable> = [],
+  pub readonly words: List<Word> = [],          // A word's number is its position here.
+  numbers: Map<Text, Map<Text, Size>> = Map(),  // By the variable's name, and then by the word's.
+}
+
+pub fn Vocabulary.new() -> Vocabulary { Vocabulary {} }
+
+// Reads a declaration. `heading` is the rest of its first line, and each of `lines` has a word.
+pub fn Vocabulary.declare(edit self, role: Role, take heading: Tokens, take lines: List<Tokens>) {
+  name = heading.name("a name")
+  if @numbers.has(name) { fail heading.mistake("`{name}` is declared twice") }
+  if lines.is_empty() {
+    fail heading.mistake("`{name}` needs some words, on the lines below it")
+  }
+
+  @numbers[name] = Map()
+  if role is :state {
+    heading.end()
+    for edit line in lines {
+      _ = @add_word(role, name, edit line)
+      line.end()
+    }
+  } else {
+    variable = @read_variable(role, name, heading, lines)
+    if role is :input { @inputs.push(variable) } else { @outputs.push(variable) }
+  }
+}
+
+fn Vocabulary.read_variable(
+  edit self,
+  role: Role,
+  name: Str,
+  take heading: Tokens,
+  take lines: List<Tokens>,
+) -> Variable {
+  unit = if heading.eat("in") { some(heading.name("a unit")) } else { none }
+  range = read_range(edit heading)
+  heading.end()
+
+  var shapes = Map<Size, Shape>()
+  for edit line in lines {
+    number = @add_word(role, name, edit line)
+    line.keyword(":")
+    shape = read_shape(edit line)
+    line.end()
+    if not shape.corners().all(corner => range.has(corner)) {
+      fail line.mistake("the word slopes outside the range of `{name}`, which is {range}")
+    }
+
+    shapes[number] = shape
+  }
+
+  Variable { name, unit, range, shapes }
+}
+
+fn Vocabulary.add_word(edit self, role: Role, variable: Str, edit line: Tokens) -> Size {
+  name = line.word()
+  edit numbers = @numbers.get(variable) else panic("a variable is added before its words")
+  if numbers.has(name) {
+    fail line.mistake("`{variable}` already has the word `{name}`")
+  }
+
+  numbers[name] = @words.size
+  @words.push(Word { variable, name, role })
+  @words.size - 1
+}
+
+fn read_range(edit tokens: Tokens) -> Range {
+  tokens.keyword("from")
+  low = tokens.number()
+  tokens.keyword("to")
+  high = tokens.number()
+  Range.of(low, high)
+    else fail tokens.mistake("the number after `from` has to be below the one after `to`")
+}
+
+fn read_shape(edit tokens: Tokens) -> Shape {
+  if tokens.eat("falls") { return Shape { fall: read_range(edit tokens) } }
+  if not tokens.eat("rises") { fail tokens.unexpected("`rises` or `falls`") }
+  rise = read_range(edit tokens)
+  if not tokens.eat(",") { return Shape { rise } }
+
+  tokens.keyword("falls")
+  fall = read_range(edit tokens)
+  if fall.low.is_below(rise.high) { fail tokens.mistake("the word falls before it has risen") }
+  Shape { rise, fall }
+}
+
+// Returns the number of a word that's used on this line of the file.
+pub fn Vocabulary.find(self, variable: Str, word: Str, line: Int) -> Size {
+  numbers = @numbers.get(variable)
+    else fail Mistake { line, message: "`{variable}` isn't declared" }
+  numbers.get(word) else fail Mistake {
+    line,
+    message: "`{variable}` has no word `{word}`. It has: {numbers.keys().join(", ")}",
+  }
+}
