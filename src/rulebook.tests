@@ -1,0 +1,86 @@
+// This declares words 0 to 5, and takes up lines 1 to 9.
+const declarations = """
+  input x from 0 to 10
+    low: falls from 0 to 10
+    fairly high: rises from 0 to 10
+  state s
+    on
+    off
+  output y from 0 to 10
+    less: falls from 0 to 10
+    more: rises from 0 to 10
+  """
+
+fn condition(text: Str) -> Condition {
+  parse("{declarations}\nrule r: if {text} then y is more").rules[0].condition
+}
+
+fn refusal_of_file(source: Str) -> Text {
+  _ = parse(source) catch mistake { return "{mistake.line else 0}: {mistake.message}" }
+  "accepted"
+}
+
+fn refusal(rules: Str) -> Text { refusal_of_file("{declarations}\n{rules}") }
+
+expect condition("x is fairly high") == :word(1)
+expect condition("x is not low") == :negated(:word(0))
+expect condition("not x is low and s is on") == :both(:negated(:word(0)), :word(2))
+
+expect condition("x is low or s is on or s is off")
+  == :either(:word(0), :either(:word(2), :word(3)))
+
+expect condition("not (x is low or s is on) and y is less")
+  == :both(:negated(:either(:word(0), :word(2))), :word(4))
+
+test "a rule can span lines, conclude several words and come before its declarations" {
+  book = parse("rule r:\n if x is low\n then s is on\n and y is less and s is on\n{declarations}")
+  expect book.rules == [Rule { name: "r", line: 1, condition: :word(0), conclusions: [2, 4] }]
+  expect book.chain.links.size == 2
+}
+
+test "a wrong file is refused" {
+  expect refusal_of_file("# nothing yet") == "0: no output is declared"
+  expect refusal_of_file("\ninputs x")
+    == "2: expected `input`, `state`, `output` or `rule`, but found `inputs`"
+  expect refusal("state x\n on") == "10: `x` is declared twice"
+  expect refusal("rule r: if x is low then y is less\n".repeat(2))
+    == "11: there's already a rule named `r`"
+}
+
+test "a wrong rule is refused" {
+  expect refusal("rule if x is low then y is less")
+    == "10: expected a name for the rule, but found `if`"
+  expect refusal("rule r: if x is low") == "10: expected `then`, but the line ended"
+  expect refusal("rule r: if (x is low then y is less") == "10: expected `)`, but found `then`"
+  expect refusal("rule r: if x is low\nand z is low then y is less") == "11: `z` isn't declared"
+  expect refusal("rule r: if x is high then y is less")
+    == "10: `x` has no word `high`. It has: low, fairly high"
+  expect refusal("rule r: if s is on then x is low")
+    == "10: `x` is an input, so a rule can't conclude it"
+  expect refusal("rule r: if s is on then y is not less") == "10: expected a word, but found `not`"
+  expect refusal("rule r: if s is on then y is less or y is more")
+    == "10: expected the end of the line, but found `or`"
+  expect refusal("rule r: if s is on then y is less\nrool q: if s is off then y is more")
+    == "11: expected the end of the line, but found `rool`"
+}
+
+test "and doesn't mix with or" {
+  expect refusal(
+    "rule r: if x is low {each("and s is on or", "or s is on and")} s is off then y is less"
+  ) == "10: use parentheses to mix `and` with `or`"
+}
+
+test "a circle is spelled out" {
+  expect refusal(
+    "rule a: if x is low then s is on\nrule b: if s is not off then s is on\nrule c: if s is on then s is off"
+  ) == "11: the rules go in a circle: `s is on` depends on `s is off` depends on `s is on`"
+  expect refusal("rule a: if y is more then y is more")
+    == "10: the rules go in a circle: `y is more` depends on `y is more`"
+}
+
+test "a condition can be long, but not endlessly deep" {
+  expect condition("x is low{" or s is on".repeat(20_000)}").words().size == 20_001
+  expect condition("{"(".repeat(999)}x is low{")".repeat(999)}") == :word(0)
+  expect refusal("rule r: if {each("(", "not ").repeat(1000)}x is low")
+    == "10: the condition is nested too deeply"
+}
