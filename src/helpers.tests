@@ -15,3 +15,7 @@ pub fn degree_of(top: Int, bottom: Int) -> Degree {
 pub fn span(low: Int, high: Int) -> Range {
   Range.of(Fraction.whole(low), Fraction.whole(high)) else panic("a test's range is backward")
 }
+
+const paint_bytes: [u8] = embed "../examples/paint.rules"
+
+pub fn paint_rules() -> Text { paint_bytes.utf8() else panic("the example is text") }
