@@ -40,3 +40,6 @@ pub fn exact(number: Fraction) -> Text {
   while padded[end - 1] == '0' { end -= 1 }
   padded[..end].trim_suffix(".")
 }
+
+// How many digits `exact` writes after the point.
+pub fn place_count(number: Fraction) -> Size { exact(number).cut('.').1?.size else 0 }

@@ -23,3 +23,6 @@ test "an exact decimal reads back the same" (units: Int, places: u8) {
   number = Fraction(Integer.from_int(units), power_of_ten(places))
   expect parse(exact(number)) == number
 }
+
+expect place_count(ratio(-1, 8)) == 3
+expect place_count(ratio(100, 1)) == 0

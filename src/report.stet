@@ -1,0 +1,95 @@
+// Lays out the results for a person to read.
+import unicode
+import ./advice { Advice }
+import ./decimals
+import ./degree { Degree }
+import ./fraction { Fraction }
+import ./range { Range }
+import ./rulebook { Rulebook }
+import ./vocabulary { Variable }
+
+const bar_width = 10
+
+pub fn advice_report(book: Rulebook, advice: Advice) -> Text {
+  [
+    section("Settings", setting_rows(book, advice)),
+    section("Rule strengths", strength_rows(book, advice)),
+    section("Readings", reading_rows(book, advice)),
+  ]
+    .filter(text => not text.is_empty())
+    .join("\n")
+}
+
+fn section(title: Str, rows: [List<Text>]) -> Text {
+  if rows.is_empty() { return "" }
+  "{title}\n{unicode.format_table(rows, []).lines().map(line => "  {line}\n").join("")}"
+}
+
+fn setting_rows(book: Rulebook, advice: Advice) -> List<List<Text>> {
+  var rows = List<List<Text>>()
+  for at, output in book.vocabulary.outputs {
+    text = if advice.settings[at] is some(setting) {
+      "{with_unit(rounded_setting(setting, output.range), output)} (exactly {setting})"
+    } else {
+      "no setting, because no rule applies"
+    }
+
+    rows.push([output.name, text])
+  }
+
+  rows
+}
+
+// With more places than either end of the range has, rounding can't take a setting past an end.
+fn rounded_setting(setting: Fraction, range: Range) -> Text {
+  decimals.rounded(
+    setting,
+    max(decimals.place_count(range.low), decimals.place_count(range.high)) + 2,
+  )
+}
+
+fn with_unit(number: Str, variable: Variable) -> Text {
+  if variable.unit is some(unit) { "{number} {unit}" } else { number }
+}
+
+// The strongest rule is first, and ties go by name, so the order of the file doesn't show.
+fn strength_rows(book: Rulebook, advice: Advice) -> List<List<Text>> {
+  var ranked = book.rules.map(rule => (rule, rule.condition.strength(advice.degrees)))
+  ranked.sort_with(((a, of_a), (b, of_b)) => if of_a == of_b {
+    a.name < b.name
+  } else {
+    of_b.is_below(of_a)
+  })
+
+  ranked.map(((rule, strength)) => {
+    conclusions = rule.conclusions.map(word => "{book.vocabulary.words[word]}").join(" and ")
+    row: List<Text> = [rule.name, bar(strength), "{strength}", conclusions]
+    row
+  })
+}
+
+// This rounds up, so that the bar is empty only if the rule doesn't apply at all.
+fn bar(strength: Degree) -> Text {
+  scaled = strength.fraction.times(Fraction.whole(bar_width))
+  var cells = ""
+  for cell in 0..bar_width {
+    cells.add(if Fraction.whole(cell).is_below(scaled) { "█" } else { "░" })
+  }
+
+  cells
+}
+
+fn reading_rows(book: Rulebook, advice: Advice) -> List<List<Text>> {
+  var rows = List<List<Text>>()
+  for at, input in book.vocabulary.inputs {
+    holding = input.shapes.keys().filter(word => not advice.degrees[word].is_zero())
+    words = holding.map(word => "{advice.degrees[word]} {book.vocabulary.words[word].name}")
+    rows.push([
+      input.name,
+      with_unit(decimals.exact(advice.readings[at]), input),
+      if words.is_empty() { "none of its words" } else { words.join(", ") },
+    ])
+  }
+
+  rows
+}
