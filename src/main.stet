@@ -3,14 +3,16 @@ import cli
 import io
 import system
 import ./advice { BadReading }
+import ./gaps
 import ./report
-import ./rulebook
+import ./rulebook { Rulebook }
 import ./tokens { Mistake }
 
 // Blends loosely worded mixing rules into stirrer settings.
 type Command =
   // recommend settings for readings such as batch=1200
   | advise(rules: cli.File, readings: List<Text>)
+  | gaps(rules: cli.File)  // list sampled conditions that no rule covers
 
 Command is cli.Cli
 
@@ -20,19 +22,33 @@ data Answer { text: Text, is_covered: Bool }
 fn answer_for(command: Command) -> Answer {
   book = rulebook.parse(io.read_text(rules_file(command).path()))
   match command {
-    :advise(_, arguments) => {
-      given = advice.advise(book, advice.parse_readings(book.vocabulary.inputs, arguments))
-      Answer {
-        text: report.advice_report(book, given),
-        is_covered: given.settings.all(setting => setting is not none),
-      }
-    }
+    :advise(_, readings) => advise(book, readings)
+    :gaps(_) => list_gaps(book)
   }
+}
+
+fn advise(book: Rulebook, readings: [Text]) -> Answer {
+  given = advice.advise(book, advice.parse_readings(book.vocabulary.inputs, readings))
+  Answer {
+    text: report.advice_report(book, given),
+    is_covered: given.settings.all(setting => setting is not none),
+  }
+}
+
+fn list_gaps(book: Rulebook) -> Answer {
+  var reports = List<Text>(), is_covered = true
+  for output in book.vocabulary.outputs {
+    found = gaps.find(book, output)
+    if not found.is_empty() { is_covered = false }
+    reports.push(report.gaps_report(book.vocabulary.inputs, output, found))
+  }
+
+  Answer { text: reports.join("\n"), is_covered }
 }
 
 fn rules_file(command: Command) -> read cli.File {
   match command {
-    :advise(rules, _) => rules
+    :advise(rules, _) | :gaps(rules) => rules
   }
 }
 

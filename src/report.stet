@@ -4,9 +4,11 @@ import ./advice { Advice }
 import ./decimals
 import ./degree { Degree }
 import ./fraction { Fraction }
+import ./gaps { Gap }
 import ./range { Range }
 import ./rulebook { Rulebook }
 import ./vocabulary { Variable }
+import ./zones { End, Stretch }
 
 const bar_width = 10
 
@@ -92,4 +94,44 @@ fn reading_rows(book: Rulebook, advice: Advice) -> List<List<Text>> {
   }
 
   rows
+}
+
+pub fn gaps_report(inputs: [Variable], output: Variable, gaps: [Gap]) -> Text {
+  if gaps.is_empty() {
+    return "Some rule applies to {output.name} in every condition.\n"
+  }
+
+  header: List<Text> = ["sample", "stands for"]
+  section(
+    "No rule applies to {output.name} in these conditions:",
+    [header] + gaps.map(gap => gap_row(inputs, gap)),
+  )
+}
+
+// The sample is written as the arguments that `advise` takes.
+fn gap_row(inputs: [Variable], gap: Gap) -> List<Text> {
+  var sample = List<Text>(), limits = List<Text>()
+  for at, input in inputs {
+    sample.push("{input.name}={decimals.exact(gap[at].sample())}")
+    if limit_text(input, gap[at]) is some(limit) { limits.push(limit) }
+  }
+
+  [sample.join(" "), if limits.is_empty() { "all readings" } else { limits.join(", ") }]
+}
+
+// Leaves out a limit that's just an end of the input's range. Returns none if both are.
+fn limit_text(input: Variable, stretch: Stretch) -> Text? {
+  whole = Stretch.whole(input.range)
+  low = decimals.exact(stretch.low.point)
+  high = decimals.exact(stretch.high.point)
+  if stretch == whole { return none }
+  if low == high { return "{input.name} = {low}" }
+  if stretch.high == whole.high { return "{input.name} >{or_equal(stretch.low)} {low}" }
+
+  below = "{input.name} <{or_equal(stretch.high)} {high}"
+  if stretch.low == whole.low { below } else { "{low} <{or_equal(stretch.low)} {below}" }
+}
+
+fn or_equal(end: End) -> Str {
+  if end.is_included { "=" } else { "" }
 }
