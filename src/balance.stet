@@ -59,7 +59,6 @@ fn outline_points(range: Range, conclusions: [Conclusion]) -> List<Fraction> {
 
   var points: List<Fraction> = [range.low]
   while ahead.pop() is some(next) {
-    invariant points.size > 0
     invariant every point in points { is_within(point, range) }
     invariant every point in ahead { is_within(point, range) }
 

@@ -7,8 +7,6 @@ pub type Degree { pub readonly fraction: Fraction }
 
 pub spec fn no_truer(a: Degree, b: Degree) -> Bool { at_most(a.fraction, b.fraction) }
 
-pub spec fn as_true(a: Degree, b: Degree) -> Bool { no_truer(a, b) and no_truer(b, a) }
-
 pub fn Degree.zero() -> Degree { Degree { fraction: Fraction.whole(0) } }
 
 pub fn Degree.one() -> Degree { Degree { fraction: Fraction.whole(1) } }

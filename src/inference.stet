@@ -72,7 +72,6 @@ fn check_order(links: [Link]) {
 
   var used = Set<Size>()
   for at, link in links {
-    invariant is_in_order(links[..at])
     invariant every i in 0..at {
       every word: Size {
         if mentions(links[i].condition, word) { used.has(word) }
@@ -198,5 +197,5 @@ pub proof fn rule_order_is_ignored(
   claim is_equal(truth(condition, from_a), truth(condition, from_b))
 
   outcomes_agree(a.links, b.links, given, from_a, from_b, a.links.size)
-  truth_follows_words(condition, from_a, from_b)
+  truth_follows_words(condition, from_a, from_b)  // The words agree, so the condition does too.
 }

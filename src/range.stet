@@ -70,6 +70,8 @@ proof fn weighted_mean_is_between(
   distance = b.top() * a.bottom() - a.top() * b.bottom()
   prove (mean.top() * a.bottom() - a.top() * mean.bottom()) * (b.bottom() * (for_a + for_b))
     == distance * (mean.bottom() * for_b)
+
+  // That was its distance from a, and this is its distance from b.
   prove (b.top() * mean.bottom() - mean.top() * b.bottom()) * (a.bottom() * (for_a + for_b))
     == distance * (mean.bottom() * for_a)
 }

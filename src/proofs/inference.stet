@@ -16,8 +16,6 @@ proof fn equals_complement(a: Ratio, b: Ratio, opposite: Ratio) {
   require a.bottom > 0, b.bottom > 0, opposite.bottom > 0
   require is_equal(a, b), is_equal(opposite, complement(a))
   claim is_equal(opposite, complement(b))
-
-  prove is_equal(complement(a), complement(b))
 }
 
 proof fn equals_combine(a: Ratio, b: Ratio, c: Ratio, d: Ratio) {
@@ -41,7 +39,6 @@ proof fn truth_follows_words(condition: Condition, a: [Degree], b: [Degree]) {
     :both(left, right) | :either(left, right) => {
       truth_follows_words(left, a, b)
       truth_follows_words(right, a, b)
-      equals_combine(truth(left, a), truth(right, a), truth(left, b), truth(right, b))
     }
   }
 }
@@ -73,8 +70,6 @@ proof fn one_more_link(links: [Link], at: Int, given: [Degree], before: [Degree]
 
   prove every word in 0..given.size { is_settled(word, links[..at + 1], given[word], after) } by {
     prove is_settled(word, links[..at], given[word], before)
-    prove links[..at + 1] == links[..at] + [links[at]]
-    cases word == links[at].conclusion
   }
 }
 
@@ -111,8 +106,9 @@ proof fn outcomes_agree(
     }
   } by {
     if every i in done..a.size { a[i].conclusion != word } {
+      // Neither outcome exceeds the other, so they're equal.
       settled_is_at_most(word, a, b, given[word], x, y)
-      settled_is_at_most(word, b, a, given[word], y, x)
+      settled_is_at_most(word, b, a, given[word], y, x)  // The same, the other way around.
     }
   }
 }
