@@ -13,3 +13,16 @@
 5. The setting is the balance point of the combined conclusions, with their overlap counted once.
 6. A condition that's listed as uncovered really has no rule, and no uncovered condition is left out.
 7. A mistake in my rules or readings is refused, and never turned into advice.
+
+## Other rules
+- Numbers are plain decimals of any length, such as `-12.5`. `1e3`, `1,000` and `.5` are refused.
+- A slope has some width, and lies within its variable's range. A word finishes rising before it starts to fall.
+- Names are case-sensitive. A variable's name, a rule's name and a unit have no spaces. A word may have spaces, but stays on one line. None of them can hold `:`, `,`, `(`, `)` or `#`, or use `if`, `then`, `is`, `and`, `or` or `not` as a part.
+- A line that begins with `input`, `state`, `output` or `rule` always starts a new declaration or rule. These can come in any order, and indentation doesn't matter.
+- "Very", "barely" and "a little" have no built-in meaning. They're part of the word that an engineer defines.
+- A file needs an output, each variable needs a word, and no two variables, rules or words of one variable share a name. A rule can't conclude an input.
+- A rule file is UTF-8, with no control characters but tabs and line ends. Only its first mistake is reported.
+- Parentheses and `not` nest up to 999 deep, which keeps the stack from overflowing.
+- A setting is printed with two more decimal places than the finer end of its range has, and a tie rounds to the even digit.
+- Rules are listed strongest first, and then by name. A bar rounds up, so it's empty only for a strength of 0.
+- Coverage is judged for each output alone. A rule that only concludes a state covers nothing.
