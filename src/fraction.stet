@@ -1,9 +1,11 @@
 // Exact fractions of any size. No number in this program is rounded until it's printed.
 import big { Integer }
+import ./divisors { gcd, greatest_common, unsigned }
 
-// Fractions are kept in lowest terms, so `==` compares their values.
 pub type Fraction { pub readonly numerator: Integer, pub readonly denominator: Integer }
   claim @denominator.value() > 0
+  // It's in lowest terms.
+  claim gcd(unsigned(@numerator.value()), @denominator.value()) == 1
 
 pub spec fn Fraction.top(self) -> Int { @numerator.value() }
 
@@ -22,19 +24,23 @@ pub fn Fraction.new(numerator: Integer, denominator: Integer) -> Fraction {
   require denominator.sign() > 0
   claim result.is_ratio(numerator.value(), denominator.value())
 
-  common = numerator.magnitude.gcd(denominator.magnitude).to_integer()
-  Fraction {
-    numerator: divide_exactly(numerator, common),
-    denominator: divide_exactly(denominator, common),
-  }
+  common = greatest_common(numerator, denominator)
+  if common.to_int() == 1 { return Fraction { numerator, denominator } }
+
+  proof divisors.gcd_divides_both(numerator.magnitude.value(), denominator.value())
+  top = divide_exactly(numerator, common)
+  bottom = divide_exactly(denominator, common)
+  proof divisors.gcd_scales(top.magnitude.value(), bottom.value(), common.value())
+  Fraction { numerator: top, denominator: bottom }
 }
 
 fn divide_exactly(number: Integer, factor: Integer) -> Integer {
-  claim factor.value() != 0 and result.value() * factor.value() == number.value()
+  proved require factor.value() > 0, number.magnitude.value() % factor.value() == 0
+  claim result.value() * factor.value() == number.value()
+  claim result.magnitude.value() * factor.value() == number.magnitude.value()
 
-  division = number.div_rem_floor(factor) else panic("a common factor isn't zero")
-  if not division.remainder.is_zero() { panic("a common factor leaves no remainder") }
-  division.quotient
+  division = number.magnitude.div_rem(factor.magnitude) else panic("a common factor isn't zero")
+  Integer.from_sign_and_magnitude(number.negative, division.quotient)
 }
 
 pub fn Fraction.whole(number: Int) -> Fraction {
@@ -90,4 +96,20 @@ Fraction is Shown {
 pub proof fn at_most_is_transitive(a: Fraction, b: Fraction, c: Fraction) {
   about at_most(a, b), at_most(b, c)
   claim if at_most(a, b) and at_most(b, c) { at_most(a, c) }
+}
+
+// `==` compares the values of fractions, however they were reached.
+pub proof fn equals_by_value(a: Fraction, b: Fraction) {
+  claim (a == b) == a.is_ratio(b.top(), b.bottom())
+
+  if a.is_ratio(b.top(), b.bottom()) {
+    // Over their common denominator they're one fraction, whose terms have each bottom as their
+    // greatest common divisor.
+    prove unsigned(a.top()) * b.bottom() == unsigned(b.top()) * a.bottom()
+    divisors.gcd_scales(unsigned(a.top()), a.bottom(), b.bottom())
+    divisors.gcd_scales(unsigned(b.top()), b.bottom(), a.bottom())
+    prove a.bottom() == b.bottom() and a.top() == b.top()
+    a.numerator.equals_by_value(b.numerator)
+    a.denominator.equals_by_value(b.denominator)
+  }
 }
