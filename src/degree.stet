@@ -1,9 +1,12 @@
 // Degrees of truth, and the fuzzy meanings of "not", "and" and "or".
 import ./fraction { Fraction, at_most }
+import ./ratio { Ratio }
 
 pub type Degree { pub readonly fraction: Fraction }
   // Every degree is from zero to one.
   claim 0 <= @fraction.top() <= @fraction.bottom()
+
+pub spec fn value_of(degree: Degree) -> Ratio { degree.fraction.value() }
 
 pub spec fn no_truer(a: Degree, b: Degree) -> Bool { at_most(a.fraction, b.fraction) }
 

@@ -1,6 +1,7 @@
 // Exact fractions of any size. No number in this program is rounded until it's printed.
 import big { Integer }
 import ./divisors { gcd, greatest_common, unsigned }
+import ./ratio { Ratio }
 
 pub type Fraction { pub readonly numerator: Integer, pub readonly denominator: Integer }
   claim @denominator.value() > 0
@@ -10,6 +11,8 @@ pub type Fraction { pub readonly numerator: Integer, pub readonly denominator: I
 pub spec fn Fraction.top(self) -> Int { @numerator.value() }
 
 pub spec fn Fraction.bottom(self) -> Int { @denominator.value() }
+
+pub spec fn Fraction.value(self) -> Ratio { Ratio { top: @top(), bottom: @bottom() } }
 
 // Whether this fraction has the value of top / bottom.
 pub spec fn Fraction.is_ratio(self, top: Int, bottom: Int) -> Bool {

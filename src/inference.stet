@@ -4,7 +4,8 @@
 part proofs/inference
 
 import graph
-import ./degree { Degree, stronger, weaker }
+import ./degree { Degree, stronger, value_of, weaker }
+import ./ratio { Ratio, complement, greatest, is_at_most, is_equal, least }
 
 pub type Condition =
   | word(Size)
@@ -30,13 +31,18 @@ pub fn Condition.strength(self, degrees: [Degree]) -> Degree {
     :negated(inner) => {
       held = inner.strength(degrees)
       opposite = held.opposite()
-      proof equals_complement(value_of(held), truth(inner, degrees), value_of(opposite))
+      proof ratio.equals_complement(value_of(held), truth(inner, degrees), value_of(opposite))
       opposite
     }
     :both(left, right) | :either(left, right) => {
       a = left.strength(degrees)
       b = right.strength(degrees)
-      proof equals_combine(value_of(a), value_of(b), truth(left, degrees), truth(right, degrees))
+      proof ratio.equals_combine(
+        value_of(a),
+        value_of(b),
+        truth(left, degrees),
+        truth(right, degrees),
+      )
       if self is :both(_, _) { weaker(a, b) } else { stronger(a, b) }
     }
   }
@@ -111,16 +117,6 @@ pub fn Chain.infer(self, given: [Degree]) -> List<Degree> {
 
 // The rest is for claims. It defines the result without saying in what order to work it out.
 
-pub spec data Ratio { top: Int, bottom: Int }
-
-pub spec fn is_at_most(a: Ratio, b: Ratio) -> Bool { a.top * b.bottom <= b.top * a.bottom }
-
-pub spec fn is_equal(a: Ratio, b: Ratio) -> Bool { is_at_most(a, b) and is_at_most(b, a) }
-
-pub spec fn value_of(degree: Degree) -> Ratio {
-  Ratio { top: degree.fraction.top(), bottom: degree.fraction.bottom() }
-}
-
 pub spec fn truth(condition: Condition, degrees: [Degree]) -> Ratio {
   claim result.bottom > 0
 
@@ -134,16 +130,6 @@ pub spec fn truth(condition: Condition, degrees: [Degree]) -> Ratio {
     :both(left, right) => least(truth(left, degrees), truth(right, degrees))
     :either(left, right) => greatest(truth(left, degrees), truth(right, degrees))
   }
-}
-
-pub spec fn complement(a: Ratio) -> Ratio { Ratio { top: a.bottom - a.top, bottom: a.bottom } }
-
-pub spec fn least(a: Ratio, b: Ratio) -> Ratio {
-  if is_at_most(a, b) { a } else { b }
-}
-
-pub spec fn greatest(a: Ratio, b: Ratio) -> Ratio {
-  if is_at_most(a, b) { b } else { a }
 }
 
 pub spec fn mentions(condition: Condition, word: Int) -> Bool {

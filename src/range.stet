@@ -1,7 +1,10 @@
 // Stretches of a scale, such as a variable's declared range or the slope of a word.
+part proofs/range
+
 import ./decimals
-import ./degree { Degree }
+import ./degree { Degree, value_of }
 import ./fraction { Fraction, at_most }
+import ./ratio { Ratio, greatest, is_at_most, is_equal, least, whole }
 
 pub type Range { pub readonly low: Fraction, pub readonly high: Fraction }
   claim not at_most(@high, @low)
@@ -12,6 +15,9 @@ pub Range is Shown {
 
 // Returns none unless `low` is below `high`.
 pub fn Range.of(low: Fraction, high: Fraction) -> Range? {
+  claim (result is none) == at_most(high, low)
+  claim if result is some(range) { range.low == low and range.high == high }
+
   if low.is_below(high) { Range { low, high } } else { none }
 }
 
@@ -25,16 +31,39 @@ pub fn Range.has(self, point: Fraction) -> Bool {
   not point.is_below(@low) and not @high.is_below(point)
 }
 
+// (point - low) / (high - low), which rises from 0 to 1 across the range.
+pub spec fn Range.line(self, point: Fraction) -> Ratio {
+  claim result.bottom > 0
+
+  point.value().minus(@low.value()).over(@high.value().minus(@low.value()))
+}
+
+// The same line, kept from going below 0 or above 1.
+pub spec fn Range.ramp(self, point: Fraction) -> Ratio {
+  greatest(whole(0), least(@line(point), whole(1)))
+}
+
 // How far a point is along the range: 0 up to its low end, and 1 from its high end on.
 pub fn Range.progress(self, point: Fraction) -> Degree {
+  claim is_equal(value_of(result), @ramp(point))
+
+  proof line_crosses_range(self, point)
   if not @low.is_below(point) { return Degree.zero() }
   if not point.is_below(@high) { return Degree.one() }
 
-  Degree.share(point.minus(@low), @high.minus(point))
+  done = point.minus(@low)
+  left = @high.minus(point)
+  part = Degree.share(done, left)
+  proof share_is_along(self, point, done.value(), left.value(), value_of(part))
+  part
 }
 
 // Returns the point that's `part` of the way from `start` to `end`.
 pub fn between(start: Fraction, end: Fraction, part: Degree) -> Fraction {
+  claim is_equal(
+    result.value(),
+    start.value().plus(end.value().minus(start.value()).times(value_of(part))),
+  )
   claim if at_most(start, end) { at_most(start, result) and at_most(result, end) }
   claim if at_most(end, start) { at_most(end, result) and at_most(result, start) }
 
@@ -50,28 +79,4 @@ pub fn between(start: Fraction, end: Fraction, part: Degree) -> Fraction {
   proof weighted_mean_is_between(start, end, point, left.value(), done.value())
   proof weighted_mean_is_between(end, start, point, done.value(), left.value())
   point
-}
-
-proof fn weighted_mean_is_between(
-  a: Fraction,
-  b: Fraction,
-  mean: Fraction,
-  for_a: Int,
-  for_b: Int,
-) {
-  require for_a >= 0, for_b >= 0, for_a + for_b > 0
-  require mean.is_ratio(
-    a.top() * b.bottom() * for_a + b.top() * a.bottom() * for_b,
-    a.bottom() * b.bottom() * (for_a + for_b),
-  )
-  claim if at_most(a, b) { at_most(a, mean) and at_most(mean, b) }
-
-  // The mean's distance from either end is a multiple of the distance between the ends.
-  distance = b.top() * a.bottom() - a.top() * b.bottom()
-  prove (mean.top() * a.bottom() - a.top() * mean.bottom()) * (b.bottom() * (for_a + for_b))
-    == distance * (mean.bottom() * for_b)
-
-  // That was its distance from a, and this is its distance from b.
-  prove (b.top() * mean.bottom() - mean.top() * b.bottom()) * (a.bottom() * (for_a + for_b))
-    == distance * (mean.bottom() * for_a)
 }

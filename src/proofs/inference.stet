@@ -1,29 +1,6 @@
 // Lemmas for the claims in inference.stet.
 part of inference
 
-proof fn ratios_are_ordered(a: Ratio, b: Ratio, c: Ratio) {
-  about is_at_most(a, b), is_at_most(b, c)
-  claim if a.bottom > 0
-      and b.bottom > 0
-      and c.bottom > 0
-      and is_at_most(a, b)
-      and is_at_most(b, c) {
-    is_at_most(a, c)
-  }
-}
-
-proof fn equals_complement(a: Ratio, b: Ratio, opposite: Ratio) {
-  require a.bottom > 0, b.bottom > 0, opposite.bottom > 0
-  require is_equal(a, b), is_equal(opposite, complement(a))
-  claim is_equal(opposite, complement(b))
-}
-
-proof fn equals_combine(a: Ratio, b: Ratio, c: Ratio, d: Ratio) {
-  require a.bottom > 0, b.bottom > 0, c.bottom > 0, d.bottom > 0
-  require is_equal(a, c), is_equal(b, d)
-  claim is_equal(least(a, b), least(c, d)) and is_equal(greatest(a, b), greatest(c, d))
-}
-
 // A condition's truth depends only on the words that it mentions.
 proof fn truth_follows_words(condition: Condition, a: [Degree], b: [Degree]) {
   require a.size == b.size

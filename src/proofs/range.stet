@@ -1,0 +1,54 @@
+// Lemmas for the claims in range.stet.
+part of range
+
+proof fn line_crosses_range(range: Range, point: Fraction) {
+  spec line = range.line(point)
+  claim (line.top <= 0) == at_most(point, range.low)
+  claim (line.top >= line.bottom) == at_most(range.high, point)
+
+  prove line.top - line.bottom
+    == point.value().minus(range.high.value()).top * (range.low.bottom() * range.low.bottom())
+}
+
+proof fn share_is_along(range: Range, point: Fraction, done: Ratio, left: Ratio, part: Ratio) {
+  require is_within(point, range), done.bottom > 0, left.bottom > 0, part.bottom > 0
+  require is_equal(done, point.value().minus(range.low.value()))
+  require is_equal(left, range.high.value().minus(point.value()))
+  require part.top * done.plus(left).top == done.top * left.bottom * part.bottom
+  claim is_equal(part, range.line(point))
+
+  from_low = point.value().minus(range.low.value())
+  to_high = range.high.value().minus(point.value())
+  width = range.high.value().minus(range.low.value())
+  ratio.equals_add(done, left, from_low, to_high)
+  prove is_equal(from_low.plus(to_high), width)
+  prove is_equal(done.plus(left), width)
+  prove done.plus(left).top > 0
+  ratio.equals_divide(done, done.plus(left), from_low, width)
+  prove is_equal(part, done.over(done.plus(left)))
+  prove is_equal(part, from_low.over(width))
+}
+
+proof fn weighted_mean_is_between(
+  a: Fraction,
+  b: Fraction,
+  mean: Fraction,
+  for_a: Int,
+  for_b: Int,
+) {
+  require for_a >= 0, for_b >= 0, for_a + for_b > 0
+  require mean.is_ratio(
+    a.top() * b.bottom() * for_a + b.top() * a.bottom() * for_b,
+    a.bottom() * b.bottom() * (for_a + for_b),
+  )
+  claim if at_most(a, b) { at_most(a, mean) and at_most(mean, b) }
+
+  // The mean's distance from either end is a multiple of the distance between the ends.
+  distance = b.top() * a.bottom() - a.top() * b.bottom()
+  prove (mean.top() * a.bottom() - a.top() * mean.bottom()) * (b.bottom() * (for_a + for_b))
+    == distance * (mean.bottom() * for_b)
+
+  // That was its distance from a, and this is its distance from b.
+  prove (b.top() * mean.bottom() - mean.top() * b.bottom()) * (a.bottom() * (for_a + for_b))
+    == distance * (mean.bottom() * for_a)
+}
