@@ -10,6 +10,27 @@ pub type Rulebook {
   pub readonly rules: List<Rule>,
   pub readonly chain: Chain,
 }
+  // The chain has a link for each conclusion of each rule, and no others.
+  claim every rule in @rules {
+    every conclusion in rule.conclusions {
+      @chain.links.has(Link { condition: rule.condition, conclusion })
+    }
+  }
+  claim every link in @chain.links {
+    any rule in @rules {
+      rule.condition == link.condition and rule.conclusions.has(link.conclusion)
+    }
+  }
+  // No rule can overrule a reading.
+  claim every rule in @rules { concludes_no_input(rule, @vocabulary) }
+
+pub spec fn concludes_no_input(rule: Rule, vocabulary: Vocabulary) -> Bool {
+  every word in rule.conclusions { can_conclude(word, vocabulary) }
+}
+
+pub spec fn can_conclude(word: Size, vocabulary: Vocabulary) -> Bool {
+  word < vocabulary.words.size and vocabulary.words[word].role is not :input
+}
 
 // A line that begins with `input`, `state`, `output` or `rule`, and those below it until the next.
 // A rule has no role.
@@ -46,6 +67,11 @@ pub fn parse(source: Str) -> Rulebook {
 }
 
 fn Rulebook.new(take vocabulary: Vocabulary, take rules: List<Rule>) -> Rulebook {
+  proved require every rule in rules { concludes_no_input(rule, vocabulary) }
+  claim if succeeds {
+    identical(result.vocabulary, vocabulary) and result.rules == rules
+  }
+
   links = rules.flat_map(rule => rule.conclusions.map(conclusion => Link {
     condition: rule.condition,
     conclusion,
@@ -83,6 +109,8 @@ fn split_sections(source: Str) -> List<Section> {
 }
 
 fn read_rule(vocabulary: Vocabulary, take tokens: Tokens) -> Rule {
+  claim if succeeds { concludes_no_input(result, vocabulary) }
+
   line = tokens.line()
   name = tokens.name("a name for the rule")
   tokens.keyword(":")
@@ -102,6 +130,8 @@ fn read_rule(vocabulary: Vocabulary, take tokens: Tokens) -> Rule {
 }
 
 fn read_conclusion(vocabulary: Vocabulary, edit tokens: Tokens) -> Size {
+  claim if succeeds { can_conclude(result, vocabulary) }
+
   line = tokens.line()
   variable = tokens.name("the name of a state or an output")
   tokens.keyword("is")

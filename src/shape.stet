@@ -1,12 +1,28 @@
 // The meaning of a word such as "thick": how true it is at each point of a scale.
 import ./degree { Degree, value_of, weaker }
-import ./fraction { Fraction }
-import ./range { Range, between }
+import ./fraction { Fraction, at_most }
+import ./range { Range, between, is_within }
 import ./ratio { Ratio, complement, is_equal, least, whole }
 
 // A word rises from 0 to 1, stays there, and falls back to 0. One with no rise is fully true from
 // the bottom of the scale, and one with no fall stays true to the top.
 pub data Shape { rise: Range? = none, fall: Range? = none }
+
+// Its slopes lie within the range, and it finishes rising before it starts to fall.
+pub spec fn Shape.fits(self, range: Range) -> Bool {
+  (if @rise is some(rise) { is_within(rise.low, range) and is_within(rise.high, range) })
+    and (if @fall is some(fall) { is_within(fall.low, range) and is_within(fall.high, range) })
+    and @peaks()
+}
+
+pub spec fn Shape.peaks(self) -> Bool {
+  if @rise is some(rise) and @fall is some(fall) { at_most(rise.high, fall.low) }
+}
+
+pub spec fn Shape.has_corner(self, point: Fraction) -> Bool {
+  (@rise is some(rise) and (point == rise.low or point == rise.high))
+    or (@fall is some(fall) and (point == fall.low or point == fall.high))
+}
 
 pub spec fn Shape.height(self, point: Fraction) -> Ratio {
   claim result.bottom > 0
@@ -39,6 +55,10 @@ pub fn Shape.degree_at(self, point: Fraction) -> Degree {
 
 // The points at which the shape bends.
 pub fn Shape.corners(self) -> List<Fraction> {
+  claim every point in result { @has_corner(point) }
+  claim if @rise is some(rise) { result.has(rise.low) and result.has(rise.high) }
+  claim if @fall is some(fall) { result.has(fall.low) and result.has(fall.high) }
+
   @crossings(Degree.zero()) + @crossings(Degree.one())
 }
 

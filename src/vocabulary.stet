@@ -21,6 +21,21 @@ pub type Vocabulary {
   pub readonly words: List<Word> = [],          // A word's number is its position here.
   numbers: Map<Text, Map<Text, Size>> = Map(),  // By the variable's name, and then by the word's.
 }
+  claim every input in @inputs { is_well_declared(input, :input, @words) }
+  claim every output in @outputs { is_well_declared(output, :output, @words) }
+  // No word is measured by two inputs.
+  claim every later, input in @inputs {
+    every earlier in 0..later {
+      every word, _ in @inputs[earlier].shapes { not input.shapes.has(word) }
+    }
+  }
+
+// Each of the variable's words is listed with this role, and has a shape that fits its range.
+pub spec fn is_well_declared(variable: Variable, role: Role, words: [Word]) -> Bool {
+  every word, shape in variable.shapes {
+    word < words.size and words[word].role == role and shape.fits(variable.range)
+  }
+}
 
 pub fn Vocabulary.new() -> Vocabulary { Vocabulary {} }
 
@@ -52,6 +67,12 @@ fn Vocabulary.read_variable(
   take heading: Tokens,
   take lines: List<Tokens>,
 ) -> Variable {
+  claim identical(@inputs, old @inputs), identical(@outputs, old @outputs)
+  claim if succeeds { is_well_declared(result, role, @words) }
+  claim if succeeds {
+    every word, _ in result.shapes { word >= old @words.size }
+  }
+
   unit = if heading.eat("in") { some(heading.name("a unit")) } else { none }
   range = read_range(edit heading)
   heading.end()
@@ -94,6 +115,8 @@ fn read_range(edit tokens: Tokens) -> Range {
 }
 
 fn read_shape(edit tokens: Tokens) -> Shape {
+  claim if succeeds { result.peaks() }
+
   if tokens.eat("falls") { return Shape { fall: read_range(edit tokens) } }
   if not tokens.eat("rises") { fail tokens.unexpected("`rises` or `falls`") }
   rise = read_range(edit tokens)

@@ -52,3 +52,13 @@ proof fn weighted_mean_is_between(
   prove (b.top() * mean.bottom() - mean.top() * b.bottom()) * (a.bottom() * (for_a + for_b))
     == distance * (mean.bottom() * for_a)
 }
+
+proof fn unweighted_end_is_ignored(a: Fraction, b: Fraction, mean: Fraction, for_a: Int) {
+  require for_a > 0
+  require mean.is_ratio(a.top() * b.bottom() * for_a, a.bottom() * b.bottom() * for_a)
+  claim mean == a
+
+  prove (mean.top() * a.bottom() - a.top() * mean.bottom()) * (b.bottom() * for_a) == 0
+
+  fraction.equals_by_value(mean, a)
+}
