@@ -1,11 +1,15 @@
 // Turns one set of readings into settings.
+part proofs/advice
+
 import ./balance { Conclusion, balance_point }
 import ./decimals
-import ./degree { Degree }
+import ./degree { Degree, value_of }
 import ./fraction { Fraction }
+import ./inference { is_outcome, truth }
 import ./range { is_within }
-import ./rulebook { Rulebook }
-import ./vocabulary { Variable }
+import ./ratio { is_at_most, is_equal }
+import ./rulebook { Rule, Rulebook }
+import ./vocabulary { Variable, Vocabulary, Word, have_own_names }
 
 pub data BadReading { message: Text }
 
@@ -15,8 +19,17 @@ pub data Advice { readings: List<Fraction>, degrees: List<Degree>, settings: Lis
 
 // Reads arguments such as `batch=1200`, and returns a reading for each input.
 pub fn parse_readings(inputs: [Variable], arguments: [Text]) -> List<Fraction> {
+  proved require have_own_names(inputs)
+  claim if succeeds {
+    result.size == inputs.size and every at, input in inputs { is_within(result[at], input.range) }
+  }
+
   var readings = Map<Text, Fraction>()
   for argument in arguments {
+    invariant every input in inputs {
+      if readings.get(input.name) is some(reading) { is_within(reading, input.range) }
+    }
+
     (name, some(text)) = argument.cut_last('=')
       else fail BadReading { message: "expected NAME=NUMBER, but found `{argument}`" }
     input = inputs.first_where(each => each.name == name)
@@ -48,19 +61,89 @@ fn parse_reading(input: Variable, text: Str) -> Fraction {
 
 pub fn advise(book: Rulebook, readings: [Fraction]) -> Advice {
   require readings.size == book.vocabulary.inputs.size
+  claim result.readings == readings
+  claim result.degrees.size == book.vocabulary.words.size
   claim result.settings.size == book.vocabulary.outputs.size
+  claim follows_readings(result.degrees, book.vocabulary.inputs, readings)
+  claim every word, declared in book.vocabulary.words {
+    declared.role is :input or follows_rules(result.degrees, word, book.rules)
+  }
+
   claim every at, output in book.vocabulary.outputs {
     is_sound(result.settings[at], output, result.degrees)
   }
 
-  var given = List.filled(book.vocabulary.words.size, Degree.zero())
-  for at, input in book.vocabulary.inputs {
-    for word, shape in input.shapes { given[word] = shape.degree_at(readings[at]) }
+  // An output gets a setting if a rule about it applies, however weakly, and otherwise doesn't.
+  claim every at, output in book.vocabulary.outputs {
+    (result.settings[at] is not none) == some_rule_applies(book.rules, output, result.degrees)
   }
 
+  given = measure(book.vocabulary, readings)
   degrees = book.chain.infer(given)
   settings = book.vocabulary.outputs.map(output => setting_for(output, degrees))
+  proof outcome_follows_book(book, readings, given, degrees)
   Advice { readings, degrees, settings }
+}
+
+// Returns the degree that the readings give each word, which is zero unless it's an input's.
+fn measure(vocabulary: Vocabulary, readings: [Fraction]) -> List<Degree> {
+  proved require readings.size == vocabulary.inputs.size
+  claim is_measured(result, vocabulary.words, vocabulary.inputs, readings)
+
+  var given = List.filled(vocabulary.words.size, Degree.zero())
+  for at, input in vocabulary.inputs {
+    invariant is_measured(given, vocabulary.words, vocabulary.inputs[..at], readings)
+
+    for word, shape in input.shapes {
+      invariant is_measured(given, vocabulary.words, vocabulary.inputs[..at], readings)
+      invariant every done, its_shape in input.shapes {
+        _rest.has(done) or is_equal(value_of(given[done]), its_shape.height(readings[at]))
+      }
+
+      given[word] = shape.degree_at(readings[at])
+    }
+  }
+
+  given
+}
+
+spec fn is_measured(
+  given: [Degree],
+  words: [Word],
+  inputs: [Variable],
+  readings: [Fraction],
+) -> Bool {
+  given.size == words.size
+    and follows_readings(given, inputs, readings)
+    and every word, declared in words { declared.role is :input or given[word].is_zero() }
+}
+
+// Each word of an input is as true as its shape is high at that input's reading.
+pub spec fn follows_readings(degrees: [Degree], inputs: [Variable], readings: [Fraction]) -> Bool {
+  inputs.size <= readings.size and every at, input in inputs {
+    every word, shape in input.shapes {
+      word < degrees.size and is_equal(value_of(degrees[word]), shape.height(readings[at]))
+    }
+  }
+}
+
+// The word is as true as the strongest rule that concludes it, and false if there's none.
+pub spec fn follows_rules(degrees: [Degree], word: Size, rules: [Rule]) -> Bool {
+  if word >= degrees.size { return false }
+  found = value_of(degrees[word])
+  (every rule in rules {
+    if rule.conclusions.has(word) { is_at_most(truth(rule.condition, degrees), found) }
+  })
+    and (found.top == 0 or any rule in rules {
+      rule.conclusions.has(word) and is_equal(truth(rule.condition, degrees), found)
+    })
+}
+
+pub spec fn some_rule_applies(rules: [Rule], output: Variable, degrees: [Degree]) -> Bool {
+  any rule in rules {
+    truth(rule.condition, degrees).top > 0
+      and any word in rule.conclusions { output.shapes.has(word) }
+  }
 }
 
 // A setting is in its declared range, and there's none exactly when all of its words are false.

@@ -23,12 +23,19 @@ pub type Vocabulary {
 }
   claim every input in @inputs { is_well_declared(input, :input, @words) }
   claim every output in @outputs { is_well_declared(output, :output, @words) }
+  claim have_own_names(@inputs), every input in @inputs { @numbers.has(input.name) }
   // No word is measured by two inputs.
   claim every later, input in @inputs {
     every earlier in 0..later {
       every word, _ in @inputs[earlier].shapes { not input.shapes.has(word) }
     }
   }
+
+pub spec fn have_own_names(variables: [Variable]) -> Bool {
+  every later, variable in variables {
+    every earlier in 0..later { variables[earlier].name != variable.name }
+  }
+}
 
 // Each of the variable's words is listed with this role, and has a shape that fits its range.
 pub spec fn is_well_declared(variable: Variable, role: Role, words: [Word]) -> Bool {
@@ -68,7 +75,11 @@ fn Vocabulary.read_variable(
   take lines: List<Tokens>,
 ) -> Variable {
   claim identical(@inputs, old @inputs), identical(@outputs, old @outputs)
-  claim if succeeds { is_well_declared(result, role, @words) }
+  claim every known: Text { @numbers.has(known) == (old @numbers).has(known) }
+  claim if succeeds {
+    result.name == name and is_well_declared(result, role, @words)
+  }
+
   claim if succeeds {
     every word, _ in result.shapes { word >= old @words.size }
   }

@@ -1,0 +1,47 @@
+// Lemmas for the claims in advice.stet.
+part of advice
+
+proof fn outcome_follows_book(
+  book: Rulebook,
+  readings: [Fraction],
+  given: [Degree],
+  degrees: [Degree],
+) {
+  require is_measured(given, book.vocabulary.words, book.vocabulary.inputs, readings)
+  require is_outcome(book.chain.links, given, degrees)
+  claim follows_readings(degrees, book.vocabulary.inputs, readings)
+  claim every word, declared in book.vocabulary.words {
+    declared.role is :input or follows_rules(degrees, word, book.rules)
+  }
+
+  claim every output in book.vocabulary.outputs {
+    some_rule_applies(book.rules, output, degrees)
+      == any word, _ in output.shapes { word < degrees.size and degrees[word].fraction.top() > 0 }
+  }
+
+  prove every word, declared in book.vocabulary.words {
+    if declared.role is :input { degrees[word] == given[word] }
+  } by {
+    prove inference.is_settled(word, book.chain.links, given[word], degrees)
+    fraction.equals_by_value(degrees[word].fraction, given[word].fraction)
+  }
+
+  prove every word, declared in book.vocabulary.words {
+    if declared.role is not :input { follows_rules(degrees, word, book.rules) }
+  } by {
+    prove inference.is_settled(word, book.chain.links, given[word], degrees)
+  }
+
+  prove every output in book.vocabulary.outputs {
+    some_rule_applies(book.rules, output, degrees)
+      == any word, _ in output.shapes { word < degrees.size and degrees[word].fraction.top() > 0 }
+  } by {
+    applying_rules_give_support(book.rules, output, degrees)
+  }
+}
+
+proof fn applying_rules_give_support(rules: [Rule], output: Variable, degrees: [Degree]) {
+  require every word, _ in output.shapes { follows_rules(degrees, word, rules) }
+  claim some_rule_applies(rules, output, degrees)
+    == any word, _ in output.shapes { word < degrees.size and degrees[word].fraction.top() > 0 }
+}
