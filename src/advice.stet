@@ -64,13 +64,15 @@ pub fn advise(book: Rulebook, readings: [Fraction]) -> Advice {
   claim result.readings == readings
   claim result.degrees.size == book.vocabulary.words.size
   claim result.settings.size == book.vocabulary.outputs.size
+  claim is_outcome(book.chain.links, measure(book.vocabulary, readings), result.degrees)
   claim follows_readings(result.degrees, book.vocabulary.inputs, readings)
   claim every word, declared in book.vocabulary.words {
     declared.role is :input or follows_rules(result.degrees, word, book.rules)
   }
 
   claim every at, output in book.vocabulary.outputs {
-    is_sound(result.settings[at], output, result.degrees)
+    result.settings[at] == setting_for(output, result.degrees)
+      and is_sound(result.settings[at], output, result.degrees)
   }
 
   // An output gets a setting if a rule about it applies, however weakly, and otherwise doesn't.
@@ -161,4 +163,30 @@ fn setting_for(output: Variable, degrees: [Degree]) -> Fraction? {
     shape,
     support: degrees[word],
   }))
+}
+
+// Each rule of `a` is in `b`, though it may have another name, line or position.
+pub spec fn has_rules_of(b: Rulebook, a: Rulebook) -> Bool {
+  every rule in a.rules {
+    any other in b.rules {
+      other.condition == rule.condition and other.conclusions == rule.conclusions
+    }
+  }
+}
+
+// The same rules in any other order, or with some repeated, give the very same degrees and
+// settings.
+pub proof fn rule_order_changes_no_advice(a: Rulebook, b: Rulebook, readings: [Fraction]) {
+  require identical(a.vocabulary, b.vocabulary), readings.size == a.vocabulary.inputs.size
+  require has_rules_of(a, b), has_rules_of(b, a)
+  claim if advise(a, readings) returns from_a and advise(b, readings) returns from_b {
+    from_a == from_b
+  }
+
+  links_follow_rules(a, b)
+  links_follow_rules(b, a)
+  if advise(a, readings) returns from_a and advise(b, readings) returns from_b {
+    given = measure(a.vocabulary, readings)
+    inference.rule_order_is_ignored(a.chain, b.chain, given, from_a.degrees, from_b.degrees)
+  }
 }

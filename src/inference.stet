@@ -5,6 +5,7 @@ part proofs/inference
 
 import graph
 import ./degree { Degree, stronger, value_of, weaker }
+import ./fraction
 import ./ratio { Ratio, complement, greatest, is_at_most, is_equal, least }
 
 pub type Condition =
@@ -175,13 +176,14 @@ pub proof fn rule_order_is_ignored(
   given: [Degree],
   from_a: [Degree],
   from_b: [Degree],
-  condition: Condition,
 ) {
   require every link in a.links { b.links.has(link) }
   require every link in b.links { a.links.has(link) }
   require is_outcome(a.links, given, from_a), is_outcome(b.links, given, from_b)
-  claim is_equal(truth(condition, from_a), truth(condition, from_b))
+  claim from_a == from_b
 
   outcomes_agree(a.links, b.links, given, from_a, from_b, a.links.size)
-  truth_follows_words(condition, from_a, from_b)  // The words agree, so the condition does too.
+  prove every word in 0..given.size { from_a[word] == from_b[word] } by {
+    fraction.equals_by_value(from_a[word].fraction, from_b[word].fraction)
+  }
 }
