@@ -163,3 +163,13 @@ pub proof fn rounding_keeps_order(
   prove written.bottom == multiple * limit.bottom()
   whole_units_keep_order(written, number.value(), limit.value(), multiple)
 }
+
+// A decimal has no spaces, so it's all of the first word of a text that has a space after it.
+pub proof fn is_first_word(number: [u8], text: [u8]) {
+  require meaning(number) is not none, text.starts_with(number + " ")
+  claim text.cut(' ').0 == number
+
+  unfold meaning(number)
+  prove every byte in number { byte != ' ' }
+  prove text.find(' ') == number.size
+}

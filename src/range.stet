@@ -21,6 +21,11 @@ pub fn Range.of(low: Fraction, high: Fraction) -> Range? {
   if low.is_below(high) { Range { low, high } } else { none }
 }
 
+// Whether both ends can be written as decimals, as those of a declared range were.
+pub spec fn Range.is_decimal(self) -> Bool {
+  decimals.is_decimal(@low) and decimals.is_decimal(@high)
+}
+
 pub spec fn is_within(point: Fraction, range: Range) -> Bool {
   at_most(range.low, point) and at_most(point, range.high)
 }

@@ -1,11 +1,13 @@
 // Lays out the results for a person to read.
+import big
 import unicode
-import ./advice { Advice }
+import ./advice { Advice, is_sound }
 import ./decimals
 import ./degree { Degree }
 import ./fraction { Fraction }
 import ./gaps { Gap }
-import ./range { Range }
+import ./range { Range, is_within }
+import ./ratio { is_at_most }
 import ./rulebook { Rulebook }
 import ./vocabulary { Variable }
 import ./zones { End, Stretch }
@@ -13,6 +15,8 @@ import ./zones { End, Stretch }
 const bar_width = 10
 
 pub fn advice_report(book: Rulebook, advice: Advice) -> Text {
+  proved require has_sound_settings(book, advice)
+
   [
     section("Settings", setting_rows(book, advice)),
     section("Rule strengths", strength_rows(book, advice)),
@@ -22,32 +26,85 @@ pub fn advice_report(book: Rulebook, advice: Advice) -> Text {
     .join("\n")
 }
 
+pub spec fn has_sound_settings(book: Rulebook, advice: Advice) -> Bool {
+  advice.settings.size == book.vocabulary.outputs.size
+    and every at, output in book.vocabulary.outputs {
+      is_sound(advice.settings[at], output, advice.degrees)
+    }
+}
+
 fn section(title: Str, rows: [List<Text>]) -> Text {
   if rows.is_empty() { return "" }
   "{title}\n{unicode.format_table(rows, []).lines().map(line => "  {line}\n").join("")}"
 }
 
 fn setting_rows(book: Rulebook, advice: Advice) -> List<List<Text>> {
+  proved require has_sound_settings(book, advice)
+  claim result.size == book.vocabulary.outputs.size
+  claim every at, output in book.vocabulary.outputs {
+    result[at] is [name, text]
+      and name == output.name
+      and tells_setting(text, advice.settings[at], output.range)
+  }
+
   var rows = List<List<Text>>()
   for at, output in book.vocabulary.outputs {
-    text = if advice.settings[at] is some(setting) {
-      "{with_unit(rounded_setting(setting, output.range), output)} (exactly {setting})"
-    } else {
-      "no setting, because no rule applies"
+    invariant rows.size == at and every done, earlier in book.vocabulary.outputs[..at] {
+      rows[done] is [name, text]
+        and name == earlier.name
+        and tells_setting(text, advice.settings[done], earlier.range)
     }
 
-    rows.push([output.name, text])
+    rows.push([output.name, setting_text(advice.settings[at], output)])
   }
 
   rows
 }
 
+fn setting_text(setting: Fraction?, output: Variable) -> Text {
+  proved require output.range.is_decimal(),
+    if setting is some(value) { is_within(value, output.range) }
+  claim tells_setting(result, setting, output.range)
+
+  value = setting else return "no setting, because no rule applies"
+  number = rounded_setting(value, output.range)
+  text = "{with_unit(number, output)} (exactly {value})"
+  proof decimals.is_first_word(number, text)
+  text
+}
+
+// The text begins with the setting as it's printed, or says that there's none.
+spec fn tells_setting(text: [u8], setting: Fraction?, range: Range) -> Bool {
+  value = setting else return text == "no setting, because no rule applies"
+  is_printed_setting(text.cut(' ').0, value, range)
+}
+
+// The number is in the range, and no more than 1/200 from the exact setting.
+spec fn is_printed_setting(number: [u8], setting: Fraction, range: Range) -> Bool {
+  printed = decimals.meaning(number) else return false
+  error = printed.minus(setting.value())
+  is_at_most(range.low.value(), printed)
+    and is_at_most(printed, range.high.value())
+    and -error.bottom <= 200 * error.top <= error.bottom
+}
+
 // With more places than either end of the range has, rounding can't take a setting past an end.
 fn rounded_setting(setting: Fraction, range: Range) -> Text {
-  decimals.rounded(
-    setting,
-    max(decimals.place_count(range.low), decimals.place_count(range.high)) + 2,
-  )
+  proved require range.is_decimal(), is_within(setting, range)
+  claim is_printed_setting(result, setting, range)
+
+  low_places = decimals.place_count(range.low)
+  high_places = decimals.place_count(range.high)
+  places = max(low_places, high_places) + 2
+  number = decimals.rounded(setting, places)
+  proof if decimals.meaning(number) is some(printed) {
+    decimals.rounding_keeps_order(printed, setting, places, range.low, low_places)
+    decimals.rounding_keeps_order(printed, setting, places, range.high, high_places)
+    big.exponents_add(10, 2, places - 2)
+    prove printed.bottom >= 100
+  }
+
+  number
 }
 
 fn with_unit(number: Str, variable: Variable) -> Text {

@@ -39,7 +39,7 @@ pub spec fn have_own_names(variables: [Variable]) -> Bool {
 
 // Each of the variable's words is listed with this role, and has a shape that fits its range.
 pub spec fn is_well_declared(variable: Variable, role: Role, words: [Word]) -> Bool {
-  every word, shape in variable.shapes {
+  variable.range.is_decimal() and every word, shape in variable.shapes {
     word < words.size and words[word].role == role and shape.fits(variable.range)
   }
 }
@@ -117,6 +117,8 @@ fn Vocabulary.add_word(edit self, role: Role, variable: Str, edit line: Tokens) 
 }
 
 fn read_range(edit tokens: Tokens) -> Range {
+  claim if succeeds { result.is_decimal() }
+
   tokens.keyword("from")
   low = tokens.number()
   tokens.keyword("to")
