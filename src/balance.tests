@@ -1,4 +1,6 @@
+import ./exact { Number }
 import ./helpers { degree_of, ratio, span }
+import ./outline { Piece, Slope, centroid }
 
 fn full(shape: Shape) -> Conclusion { Conclusion { shape, support: Degree.one() } }
 
@@ -98,4 +100,25 @@ test "matches adding up thin slices" (sketches: List<Sketch>) {
     found = exact.numerator.divide_to_float(exact.denominator) else panic("it's at most 18")
     expect (found - moment / area).abs() < 0.00002
   }
+}
+
+fn Sketch.piece(self) -> Piece {
+  edge = @start + @up + @top
+  rise = Slope { zero_at: Number(@start), one_at: Number(@start + @up) }
+  fall = Slope { zero_at: Number(edge + @down), one_at: Number(edge) }
+  slopes: List<Slope> = match @slopes {
+    :rise_only => [rise]
+    :fall_only => [fall]
+    :both => [rise, fall]
+  }
+
+  Piece { slopes, strength: Number(@quarters, 4) }
+}
+
+type Sketches = List<Sketch> where it.size <= 8
+
+test "is exactly the outline's moment over its area" (sketches: Sketches) {
+  setting = balance_point(span(0, 18), sketches.map(sketch => sketch.conclusion()))
+  expected = centroid(Number(0), Number(18), sketches.map(sketch => sketch.piece()))
+  expect setting.map(found => "{found}") == expected.map(number => "{number}")
 }
