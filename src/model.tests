@@ -1,44 +1,58 @@
-// Compares generated rule files with a slow, plain model that shares no code with the program.
-//
-// Corners are whole numbers, slopes are at most 3 long and readings are in halves, so the model
-// can count degrees exactly, in twelfths.
+// Draws rule files, and works out what they mean with a slow, plain model that shares no code with
+// the program. Its numbers are exact, so the tests that use it allow no error.
 import random
-import tasks
-import ./advice
-import ./fraction { Fraction }
-import ./gaps
-import ./helpers { degree_of, paint_rules, ratio }
-import ./report
-import ./rulebook { Rulebook }
-import ./zones { Stretch }
+import ./exact { Number, higher, in_order, lower, middle }
+import ./outline { Piece, Slope, centroid }
 
-const top_of_range = 9
+pub type Kind = input | state | output
 
-// Each variable has two words. A rule only reads words that come earlier than those it concludes.
-const variables: List<Text> = ["a", "b", "s", "y", "z"]
-const first_concluded = 4
-const first_output = 6
-const word_count = 10
+// The first and last marks are the ends of the range. Corners are drawn from the marks, so that
+// they often coincide.
+pub data Scale { name: Text, kind: Kind, marks: List<Number> }
 
-type Premise = word(Int) | negated(Premise) | all_of(List<Premise>) | any_of(List<Premise>)
+// `scale` is the position of its variable.
+pub data Term { scale: Int, slopes: List<Slope> }
 
-data ModelRule { premise: Premise, conclusions: List<Int> }
+pub type Premise = word(Int) | negated(Premise) | all_of(List<Premise>) | any_of(List<Premise>)
 
-// Each slope is where it starts and where it ends.
-data ModelShape { rise: (Int, Int)?, fall: (Int, Int)? }
+pub data ModelRule { name: Text, premise: Premise, conclusions: List<Int> }
 
-data Model { shapes: List<ModelShape>, rules: List<ModelRule> }
+// The inputs are the first scales, and their words are the first words. A rule only reads words
+// that come earlier than those it concludes.
+pub data Model { scales: List<Scale>, words: List<Term>, rules: List<ModelRule> }
 
-fn draw_shape(edit rng: random.Rng) -> ModelShape {
-  start = rng.below(3)
-  peak = start + 1 + rng.below(3)
+const last_mark = 9
+
+// The most units from one mark to the next, and the units in 1. The last outgrows a machine word
+// after one multiplication.
+const spacings: List<(Int, Int)> = [
+  (1, 1),
+  (40, 1),
+  (7, 10),
+  (5000, 1000),
+  (10.pow(16), 10.pow(15)),
+]
+
+fn draw_marks(edit rng: random.Rng) -> List<Number> {
+  (widest, per_one) = spacings[rng.below(spacings.size)]
+  var units = rng.below(20 * widest) - 12 * widest
+  List.filled_by(last_mark + 1, _ => {
+    units += 1 + rng.below(widest)
+    Number(units, per_one)
+  })
+}
+
+fn draw_slopes(edit rng: random.Rng, marks: [Number]) -> List<Slope> {
+  start = rng.below(last_mark)
+  peak = min(start + 1 + rng.below(3), last_mark)
   edge = peak + rng.below(2)
-  end = min(edge + 1 + rng.below(3), top_of_range)
-  kind = rng.below(3)
-  ModelShape {
-    rise: if kind == 0 { none } else { some((start, peak)) },
-    fall: if kind == 1 { none } else { some((edge, end)) },
+  end = min(edge + 1 + rng.below(3), last_mark)
+  rise = Slope { zero_at: marks[start], one_at: marks[peak] }
+  if edge < end and rng.below(2) == 0 {
+    return [rise, Slope { zero_at: marks[end], one_at: marks[edge] }]
   }
+
+  [if rng.below(2) == 0 { rise } else { Slope { zero_at: marks[peak], one_at: marks[start] } }]
 }
 
 fn draw_premise(edit rng: random.Rng, below: Int, depth: Int) -> Premise {
@@ -49,191 +63,160 @@ fn draw_premise(edit rng: random.Rng, below: Int, depth: Int) -> Premise {
   if kind == 3 { :all_of(parts) } else { :any_of(parts) }
 }
 
-fn draw_model(edit rng: random.Rng) -> Model {
-  shapes = List.filled_by(word_count, _ => draw_shape(edit rng))
-  rules = List.filled_by(rng.below(10), _ => {
-    conclusions = List.filled_by(
-      1 + rng.below(2),
-      _ => first_concluded + rng.below(word_count - first_concluded),
-    )
+pub fn draw_model(edit rng: random.Rng, input_count: Int) -> Model {
+  kinds = List.filled(input_count, Kind.input)
+    + List.filled(rng.below(3), Kind.state)
+    + List.filled(1 + rng.below(2), Kind.output)
+  var scales = List<Scale>(), measured = List<Term>(), concluded = List<Term>()
+  for scale, kind in kinds {
+    marks = draw_marks(edit rng)
+    scales.push(Scale { name: "v{scale}", kind, marks })
+    terms =
+      List.filled_by(1 + rng.below(3), _ => Term { scale, slopes: draw_slopes(edit rng, marks) })
+    if kind is :input { measured.append(terms) } else { concluded.append(terms) }
+  }
+
+  // So a state can depend on an output, and a word on another of the same variable.
+  rng.shuffle(edit concluded)
+  rules = List.filled_by(rng.below(12), at => {
+    var conclusions = List<Int>()
+    for _ in 0..=rng.below(2) {
+      conclusions.push_unique(measured.size + rng.below(concluded.size))
+    }
+
     earliest = conclusions.min() else panic("there's a conclusion")
-    ModelRule { premise: draw_premise(edit rng, earliest, 2), conclusions }
+    readable = if rng.below(2) == 0 { measured.size } else { earliest }
+    ModelRule { name: "r{at}", premise: draw_premise(edit rng, readable, 2), conclusions }
   })
 
-  Model { shapes, rules }
+  Model { scales, words: measured + concluded, rules }
 }
 
-fn word_text(word: Int) -> Text { "{variables[word / 2]} is word {word}" }
+pub fn Scale.low(self) -> Number { @marks[0] }
 
-fn Premise.source(self) -> Text {
-  match self {
-    :word(word) => word_text(word)
-    :negated(inner) => "not {inner.source()}"
-    :all_of(parts) => "({parts.map(part => part.source()).join(" and ")})"
-    :any_of(parts) => "({parts.map(part => part.source()).join(" or ")})"
-  }
+pub fn Scale.high(self) -> Number { @marks[last_mark] }
+
+// Every mark, and the middle of each step between two.
+pub fn Scale.probes(self) -> List<Number> {
+  in_order(@marks + List.filled_by(last_mark, at => middle(@marks[at], @marks[at + 1])))
 }
 
-fn ModelShape.source(self) -> Text {
-  var slopes = List<Text>()
-  if @rise is some((start, end)) { slopes.push("rises from {start} to {end}") }
-  if @fall is some((start, end)) { slopes.push("falls from {start} to {end}") }
-  slopes.join(", ")
+// A reading is often at a corner, or a hair's breadth from one.
+pub fn Model.draw_readings(self, edit rng: random.Rng) -> List<Number> {
+  @of_kind(:input).map(scale => {
+    marks = @scales[scale].marks
+    at = rng.below(last_mark)
+    thousandths = [0, 1, 999, 1000, rng.below(1000), rng.below(1000)][rng.below(6)]
+    marks[at].plus(marks[at + 1].minus(marks[at]).times(Number(thousandths, 1000)))
+  })
 }
 
-// Writes the rules in this order, and reads the file back.
-fn Model.rulebook(self, order: [Int]) -> Rulebook {
-  var source = "state s\nword 4\nword 5\n"
-  for variable in [3, 4, 0, 1] {
-    source += "{if variable < 2 { "input" } else { "output" }} {variables[variable]} from 0 to {top_of_range}\n"
-    for word in [2 * variable, 2 * variable + 1] {
-      source += "word {word}: {@shapes[word].source()}\n"
-    }
-  }
-
-  for at in order {
-    rule = @rules[at]
-    source += "rule r{at}: if {rule.premise.source()} then {rule.conclusions.map(word_text).join(" and ")}\n"
-  }
-
-  rulebook.parse(source)
+pub fn Model.of_kind(self, kind: Kind) -> List<Int> {
+  List.filled_by(@scales.size, at => at).filter(scale => @scales[scale].kind == kind)
 }
 
-fn Model.in_order(self) -> List<Int> { List.filled_by(@rules.size, at => at) }
-
-fn ModelShape.height(self, x: F64) -> F64 {
-  var height = 1.0
-  if @rise is some((start, end)) { height = min(height, (x - F64(start)) / F64(end - start)) }
-  if @fall is some((start, end)) { height = min(height, (F64(end) - x) / F64(end - start)) }
-  max(height, 0.0)
+pub fn Model.words_of(self, scale: Int) -> List<Int> {
+  List.filled_by(@words.size, at => at).filter(word => @words[word].scale == scale)
 }
 
-fn Model.twelfths(self, premise: Premise, halves: [Int]) -> Int {
+pub fn Model.word_text(self, word: Int) -> Text {
+  "{@scales[@words[word].scale].name} is word {word}"
+}
+
+fn Model.premise_text(self, premise: Premise) -> Text {
   match premise {
-    :word(word) if word < first_concluded => (
-      12.0 * @shapes[word].height(F64(halves[word / 2]) / 2.0)
-    ).round().to_int() else panic("it's at most 12")
-    :word(word) => @rules
-        .filter(rule => rule.conclusions.has(word))
-        .map(rule => @twelfths(rule.premise, halves))
-        .max()
-      else 0
-    :negated(inner) => 12 - @twelfths(inner, halves)
-    :all_of(parts) => parts.map(part => @twelfths(part, halves)).min() else 12
-    :any_of(parts) => parts.map(part => @twelfths(part, halves)).max() else 0
+    :word(word) => @word_text(word)
+    :negated(:word(word)) if word % 2 == 0 => @word_text(word).replace(" is ", " is not ")
+    :negated(inner) => "not {@premise_text(inner)}"
+    :all_of(parts) => "({parts.map(part => @premise_text(part)).join(" and ")})"
+    :any_of(parts) => "({parts.map(part => @premise_text(part)).join(" or ")})"
   }
 }
 
-// Every conclusion about an output whose rule applies, with that rule's strength in twelfths.
-fn Model.applying(self, output: Int, halves: [Int]) -> List<(Int, Int)> {
-  var found = List<(Int, Int)>()
-  for rule in @rules {
-    strength = @twelfths(rule.premise, halves)
-    for word in rule.conclusions {
-      if strength > 0 and word / 2 == first_output / 2 + output { found.push((word, strength)) }
+fn slope_text(slope: Slope) -> Text {
+  (zero, one) = (slope.zero_at.decimal(), slope.one_at.decimal())
+  if slope.zero_at.is_below(slope.one_at) {
+    "rises from {zero} to {one}"
+  } else {
+    "falls from {one} to {zero}"
+  }
+}
+
+fn Model.declaration(self, at: Int) -> Text {
+  scale = @scales[at]
+  is_state = scale.kind is :state
+  var text = "{scale.kind.name} {scale.name}"
+  if not is_state {
+    text += " from {scale.low().decimal()} to {scale.high().decimal()}"
+  }
+
+  for word in @words_of(at) {
+    text += "\n  word {word}"
+    if not is_state { text += ": {@words[word].slopes.map(slope_text).join(", ")}" }
+  }
+
+  text
+}
+
+// Writes a rule file, with the rules in a random order and mixed in among the declarations. The
+// inputs keep their order, and so do the outputs, since the reports follow that.
+pub fn Model.source(self, edit rng: random.Rng) -> Text {
+  var sections = (@of_kind(:output) + @of_kind(:input)).map(scale => @declaration(scale))
+  rules = @rules.map(rule => {
+    conclusions = rule.conclusions.map(word => @word_text(word)).join(" and ")
+    "rule {rule.name}: if {@premise_text(rule.premise)} then {conclusions}"
+  })
+
+  for section in rules + @of_kind(:state).map(scale => @declaration(scale)) {
+    sections.insert(rng.below(sections.size + 1), section)
+  }
+
+  sections.join("\n")
+}
+
+pub fn Model.truth(self, premise: Premise, readings: [Number]) -> Number {
+  match premise {
+    :word(word) if @words[word].scale < readings.size => Piece {
+      slopes: @words[word].slopes,
+      strength: Number(1),
+    }.height(readings[@words[word].scale])
+    :word(word) => @strongest(
+      @rules.filter(rule => rule.conclusions.has(word)).map(rule => rule.premise),
+      readings,
+    )
+    :negated(inner) => Number(1).minus(@truth(inner, readings))
+    :any_of(parts) => @strongest(parts, readings)
+    :all_of(parts) => {
+      var least = Number(1)
+      for part in parts { least = lower(least, @truth(part, readings)) }
+      least
     }
   }
-
-  found
 }
 
-fn Model.balance(self, applying: [(Int, Int)]) -> F64 {
-  var area = 0.0, moment = 0.0
-  for slice in 0..top_of_range * 600 {
-    x = (F64(slice) + 0.5) / 600.0
-    var height = 0.0
-    for (word, strength) in applying {
-      height = max(height, min(@shapes[word].height(x), F64(strength) / 12.0))
-    }
-
-    area += height
-    moment += height * x
-  }
-
-  moment / area
+fn Model.strongest(self, premises: [Premise], readings: [Number]) -> Number {
+  var most = Number(0)
+  for premise in premises { most = higher(most, @truth(premise, readings)) }
+  most
 }
 
-fn draw_halves(edit rng: random.Rng) -> List<Int> {
-  List.filled_by(2, _ => rng.below(2 * top_of_range + 1))
-}
-
-fn readings(halves: [Int]) -> List<Fraction> { halves.map(count => ratio(count, 2)) }
-
-test "strengths and settings match the model" (seed: u64) {
-  var rng = random.new(seed)
-  model = draw_model(edit rng)
-  book = model.rulebook(model.in_order())
-  halves = draw_halves(edit rng)
-  given = advice.advise(book, readings(halves))
-  for at, rule in model.rules {
-    expect book.rules[at].condition.strength(given.degrees)
-      == degree_of(model.twelfths(rule.premise, halves), 12)
-  }
-
-  for output, setting in given.settings {
-    applying = model.applying(output, halves)
-    expect (setting is none) == applying.is_empty()
-    if setting is some(exact) {
-      found = exact.numerator.divide_to_float(exact.denominator) else panic("it's at most 9")
-      expect (found - model.balance(applying)).abs() < 0.00002
-    }
-  }
-}
-
-fn printed(book: Rulebook, halves: [Int]) -> List<Text> {
-  [report.advice_report(book, advice.advise(book, readings(halves)))] + book.vocabulary.outputs.map(
-    output => report.gaps_report(book.vocabulary.inputs, output, gaps.find(book, output))
+pub fn Model.is_covered(self, output: Int, readings: [Number]) -> Bool {
+  @rules.any(
+    rule => rule.conclusions.any(word => @words[word].scale == output)
+      and not @truth(rule.premise, readings).is_zero()
   )
 }
 
-test "shuffling the rules changes nothing that's printed" (seed: u64) {
-  var rng = random.new(seed)
-  model = draw_model(edit rng)
-  halves = draw_halves(edit rng)
-  var shuffled = model.in_order()
-  rng.shuffle(edit shuffled)
-  expect printed(model.rulebook(shuffled), halves)
-    == printed(model.rulebook(model.in_order()), halves)
-}
-
-fn holds(stretch: Stretch, point: Fraction) -> Bool {
-  if point == stretch.low.point { return stretch.low.is_included }
-  if point == stretch.high.point { return stretch.high.is_included }
-  stretch.low.point.is_below(point) and point.is_below(stretch.high.point)
-}
-
-test "an uncovered condition is in one gap, and a covered one is in none" (seed: u64) {
-  var rng = random.new(seed)
-  model = draw_model(edit rng)
-  book = model.rulebook(model.in_order())
-  for at, output in book.vocabulary.outputs {
-    found = gaps.find(book, output)
-    for gap in found {
-      expect advice.advise(book, gap.map(stretch => stretch.sample())).settings[at] is none
-    }
-
-    for a in 0..=2 * top_of_range {
-      across = found.filter(gap => holds(gap[0], ratio(a, 2)))
-      for b in 0..=2 * top_of_range {
-        expected = if model.applying(at, [a, b]).is_empty() { 1 } else { 0 }
-        expect across.count(gap => holds(gap[1], ratio(b, 2))) == expected
-      }
-    }
-  }
-}
-
-test "a damaged rule file is refused or used, and never panics or hangs" (
-  position: u16,
-  new_byte: u8?,
-) {
-  var bytes = paint_rules().into_bytes()
-  at = Int(position) % bytes.size
-  if new_byte is some(byte) { bytes[at] = byte } else { bytes.truncate(at) }
-  source = bytes.utf8_lossy()
-  _ = tasks.isolated(limits: tasks.Limits { cpu: :total(5s), memory: 1 << 28 }, () => {
-    book = rulebook.parse(source) catch _ { return 0 }
-    middles = book.vocabulary.inputs.map(input => Stretch.whole(input.range).sample())
-    _ = report.advice_report(book, advice.advise(book, middles))
-    book.vocabulary.outputs.sum(output => gaps.find(book, output).size)
-  })
+// Each rule adds a piece of its own, even if another rule concludes the same word.
+pub fn Model.setting(self, output: Int, readings: [Number]) -> Number? {
+  pieces = @rules.flat_map(
+    rule => rule.conclusions
+      .filter(word => @words[word].scale == output)
+      .map(word => Piece { slopes: @words[word].slopes, strength: @truth(rule.premise, readings) })
+  )
+  centroid(
+    @scales[output].low(),
+    @scales[output].high(),
+    pieces.filter(piece => not piece.strength.is_zero()),
+  )
 }
