@@ -7,12 +7,10 @@ import ./exact { Number }
 import ./fraction { Fraction }
 import ./gaps
 import ./helpers { paint_rules }
-import ./model { draw_model }
+import ./model { InputCount, draw_model }
 import ./report
 import ./rulebook
 import ./zones { Stretch }
-
-type InputCount = Int where 1 <= it <= 5
 
 fn as_fraction(number: Number) -> Fraction {
   decimals.parse(number.decimal()) else panic("the model writes plain decimals")

@@ -62,6 +62,11 @@ pub Number is Shown {
   }
 }
 
+pub fn Number.read(decimal: Str) -> Number {
+  digits = Integer.parse_decimal(decimal.replace(".", "")) else panic("it's a plain decimal")
+  reduced(digits, tens(decimal.cut('.').1?.size else 0))
+}
+
 // How many places the number needs. Its digits have to come to an end.
 pub fn Number.places(self) -> Int {
   var count = 0

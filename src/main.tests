@@ -1,6 +1,10 @@
 // These tests run the real main on a simulated machine.
+import random
 import server/scenarios { CommandResult, run_command, start_command, write_file }
+import ./exact { Number }
 import ./helpers { paint_rules }
+import ./model { InputCount, Model, draw_model }
+import ./printout { PrintedGap, expected_advice, read_gaps, squeezed }
 
 fn with_tool(scene: fn()) {
   scenarios.run(main, autostart: false, files: [("paint.rules", paint_rules())], scene)
@@ -138,5 +142,70 @@ test "lost output has its own exit code" with scenarios {
     process = start_command("advise paint.rules batch=1500 surface=2 temperature=45")
     process.close_output()
     expect process.wait_for_exit(1m) == 3
+  })
+}
+
+test "advise prints what the model expects" (seed: u64, input_count: InputCount) with scenarios {
+  var rng = random.new(seed)
+  model = draw_model(edit rng, input_count)
+  source = model.source(edit rng)
+  readings = model.draw_readings(edit rng)
+  var arguments =
+    model.of_kind(:input).map(input => "{model.scales[input].name}={readings[input].decimal()}")
+  rng.shuffle(edit arguments)
+  with_tool(() => {
+    write_file("drawn.rules", source)
+    result = run_command("advise drawn.rules {arguments.join(" ")}")
+    expect squeezed(result.stdout) == expected_advice(model, readings)
+    expect result.exit_code
+      == Int(not model.of_kind(:output).all(output => model.is_covered(output, readings)))
+  })
+}
+
+// Readings to try: some at random, and lines through a few samples, which cross all their limits.
+fn draw_probes(edit rng: random.Rng, model: Model, found: [PrintedGap]) -> List<List<Number>> {
+  var probes = List.filled_by(30, _ => model.draw_readings(edit rng))
+  for _ in 0..min(found.size, 3) {
+    sample = found[rng.below(found.size)].sample
+    for input in model.of_kind(:input) {
+      for reading in model.scales[input].probes() {
+        probes.push(sample[..input] + [reading] + sample[input + 1..])
+      }
+    }
+  }
+
+  probes
+}
+
+test "the samples and limits that gaps prints are the model's uncovered conditions" (
+  seed: u64,
+  input_count: InputCount,
+) with scenarios {
+  var rng = random.new(seed)
+  model = draw_model(edit rng, input_count)
+  source = model.source(edit rng)
+  with_tool(() => {
+    write_file("drawn.rules", source)
+    result = run_command("gaps drawn.rules")
+    expect result.exit_code == Int(result.stdout.contains("No rule applies"))
+    reports = result.stdout.split_text("\n\n").list()
+    expect reports.size == model.of_kind(:output).size
+    for at, output in model.of_kind(:output) {
+      found = read_gaps(model, output, reports[at])
+      for gap in found {
+        expect gap.stands_for(gap.sample) and not model.is_covered(output, gap.sample)
+        expect gap.limits.all(limit => model.scales[limit.input].marks.has(limit.number))
+      }
+
+      for readings in draw_probes(edit rng, model, found) {
+        expect found.count(gap => gap.stands_for(readings))
+          == Int(not model.is_covered(output, readings))
+      }
+
+      if rng.choice(found) is some(gap) {
+        expect squeezed(run_command("advise drawn.rules {gap.arguments}").stdout)
+          .has("{model.scales[output].name} no setting, because no rule applies")
+      }
+    }
   })
 }

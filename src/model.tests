@@ -21,6 +21,8 @@ pub data ModelRule { name: Text, premise: Premise, conclusions: List<Int> }
 // that come earlier than those it concludes.
 pub data Model { scales: List<Scale>, words: List<Term>, rules: List<ModelRule> }
 
+pub type InputCount = Int where 1 <= it <= 5
+
 const last_mark = 9
 
 // The most units from one mark to the next, and the units in 1. The last outgrows a machine word
@@ -63,7 +65,7 @@ fn draw_premise(edit rng: random.Rng, below: Int, depth: Int) -> Premise {
   if kind == 3 { :all_of(parts) } else { :any_of(parts) }
 }
 
-pub fn draw_model(edit rng: random.Rng, input_count: Int) -> Model {
+pub fn draw_model(edit rng: random.Rng, input_count: InputCount) -> Model {
   kinds = List.filled(input_count, Kind.input)
     + List.filled(rng.below(3), Kind.state)
     + List.filled(1 + rng.below(2), Kind.output)
