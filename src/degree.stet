@@ -14,7 +14,11 @@ pub fn Degree.zero() -> Degree { Degree { fraction: Fraction.whole(0) } }
 
 pub fn Degree.one() -> Degree { Degree { fraction: Fraction.whole(1) } }
 
-pub fn Degree.half() -> Degree { Degree.share(Fraction.whole(1), Fraction.whole(1)) }
+pub fn Degree.half() -> Degree {
+  claim 2 * result.fraction.top() == result.fraction.bottom()
+
+  Degree.share(Fraction.whole(1), Fraction.whole(1))
+}
 
 // Returns part / (part + rest).
 pub fn Degree.share(part: Fraction, rest: Fraction) -> Degree {

@@ -39,6 +39,8 @@ pub fn find(book: Rulebook, output: Variable) -> List<Gap> {
 }
 
 fn axis_of(input: Variable, needed: Set<Size>) -> Axis {
+  proved require every _, shape in input.shapes { shape.fits(input.range) }
+
   words = input.shapes.keys().filter(word => needed.has(word))
   zones = zones_of(input.range, words.map(word => input.shapes[word]))
   Axis { whole: Stretch.whole(input.range), words, zones }

@@ -69,8 +69,8 @@ pub fn between(start: Fraction, end: Fraction, part: Degree) -> Fraction {
     result.value(),
     start.value().plus(end.value().minus(start.value()).times(value_of(part))),
   )
-  claim if part.is_zero() { result == start }
-  claim if part.fraction.top() == part.fraction.bottom() { result == end }
+  claim (result == start) == (start == end or part.is_zero())
+  claim (result == end) == (start == end or part.fraction.top() == part.fraction.bottom())
   claim if at_most(start, end) { at_most(start, result) and at_most(result, end) }
   claim if at_most(end, start) { at_most(end, result) and at_most(result, start) }
 
@@ -85,7 +85,7 @@ pub fn between(start: Fraction, end: Fraction, part: Degree) -> Fraction {
 
   proof weighted_mean_is_between(start, end, point, left.value(), done.value())
   proof weighted_mean_is_between(end, start, point, done.value(), left.value())
-  proof if done.is_zero() { unweighted_end_is_ignored(start, end, point, left.value()) }
-  proof if left.is_zero() { unweighted_end_is_ignored(end, start, point, done.value()) }
+  proof weighted_mean_at_end(start, end, point, left.value(), done.value())
+  proof weighted_mean_at_end(end, start, point, done.value(), left.value())
   point
 }

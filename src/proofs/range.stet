@@ -1,7 +1,7 @@
 // Lemmas for the claims in range.stet.
 part of range
 
-proof fn line_crosses_range(range: Range, point: Fraction) {
+pub proof fn line_crosses_range(range: Range, point: Fraction) {
   spec line = range.line(point)
   claim (line.top <= 0) == at_most(point, range.low)
   claim (line.top >= line.bottom) == at_most(range.high, point)
@@ -53,12 +53,23 @@ proof fn weighted_mean_is_between(
     == distance * (mean.bottom() * for_a)
 }
 
-proof fn unweighted_end_is_ignored(a: Fraction, b: Fraction, mean: Fraction, for_a: Int) {
-  require for_a > 0
-  require mean.is_ratio(a.top() * b.bottom() * for_a, a.bottom() * b.bottom() * for_a)
-  claim mean == a
+proof fn weighted_mean_at_end(a: Fraction, b: Fraction, mean: Fraction, for_a: Int, for_b: Int) {
+  require for_a + for_b > 0
+  require mean.is_ratio(
+    a.top() * b.bottom() * for_a + b.top() * a.bottom() * for_b,
+    a.bottom() * b.bottom() * (for_a + for_b),
+  )
+  claim (mean == a) == (a == b or for_b == 0)
 
-  prove (mean.top() * a.bottom() - a.top() * mean.bottom()) * (b.bottom() * for_a) == 0
-
+  distance = b.top() * a.bottom() - a.top() * b.bottom()
+  from_a = mean.top() * a.bottom() - a.top() * mean.bottom()
+  prove from_a * (b.bottom() * (for_a + for_b)) == distance * (mean.bottom() * for_b)
+  zero_products(from_a, b.bottom() * (for_a + for_b), distance, mean.bottom(), for_b)
   fraction.equals_by_value(mean, a)
+  fraction.equals_by_value(a, b)
+}
+
+proof fn zero_products(a: Int, b: Int, c: Int, d: Int, e: Int) {
+  require a * b == c * (d * e), b > 0, d > 0
+  claim (a == 0) == (c == 0 or e == 0)
 }
