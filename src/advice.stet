@@ -9,7 +9,7 @@ import ./inference { is_outcome, truth }
 import ./range { is_within }
 import ./ratio { is_at_most, is_equal }
 import ./rulebook { Rule, Rulebook }
-import ./vocabulary { Variable, Vocabulary, Word, have_own_names }
+import ./vocabulary { Variable, Vocabulary, have_own_names }
 
 pub data BadReading { message: Text }
 
@@ -20,9 +20,7 @@ pub data Advice { readings: List<Fraction>, degrees: List<Degree>, settings: Lis
 // Reads arguments such as `batch=1200`, and returns a reading for each input.
 pub fn parse_readings(inputs: [Variable], arguments: [Text]) -> List<Fraction> {
   proved require have_own_names(inputs)
-  claim if succeeds {
-    result.size == inputs.size and every at, input in inputs { is_within(result[at], input.range) }
-  }
+  claim if succeeds { are_in_range(result, inputs) }
 
   var readings = Map<Text, Fraction>()
   for argument in arguments {
@@ -62,14 +60,9 @@ fn parse_reading(input: Variable, text: Str) -> Fraction {
 pub fn advise(book: Rulebook, readings: [Fraction]) -> Advice {
   require readings.size == book.vocabulary.inputs.size
   claim result.readings == readings
-  claim result.degrees.size == book.vocabulary.words.size
   claim result.settings.size == book.vocabulary.outputs.size
   claim is_outcome(book.chain.links, measure(book.vocabulary, readings), result.degrees)
-  claim follows_readings(result.degrees, book.vocabulary.inputs, readings)
-  claim every word, declared in book.vocabulary.words {
-    declared.role is :input or follows_rules(result.degrees, word, book.rules)
-  }
-
+  claim follows_book(result.degrees, book, readings)
   claim every at, output in book.vocabulary.outputs {
     result.settings[at] == setting_for(output, result.degrees)
       and is_sound(result.settings[at], output, result.degrees)
@@ -90,14 +83,14 @@ pub fn advise(book: Rulebook, readings: [Fraction]) -> Advice {
 // Returns the degree that the readings give each word, which is zero unless it's an input's.
 fn measure(vocabulary: Vocabulary, readings: [Fraction]) -> List<Degree> {
   proved require readings.size == vocabulary.inputs.size
-  claim is_measured(result, vocabulary.words, vocabulary.inputs, readings)
+  claim is_measured(result, vocabulary, vocabulary.inputs, readings)
 
   var given = List.filled(vocabulary.words.size, Degree.zero())
   for at, input in vocabulary.inputs {
-    invariant is_measured(given, vocabulary.words, vocabulary.inputs[..at], readings)
+    invariant is_measured(given, vocabulary, vocabulary.inputs[..at], readings)
 
     for word, shape in input.shapes {
-      invariant is_measured(given, vocabulary.words, vocabulary.inputs[..at], readings)
+      invariant is_measured(given, vocabulary, vocabulary.inputs[..at], readings)
       invariant every done, its_shape in input.shapes {
         _rest.has(done) or is_equal(value_of(given[done]), its_shape.height(readings[at]))
       }
@@ -109,15 +102,34 @@ fn measure(vocabulary: Vocabulary, readings: [Fraction]) -> List<Degree> {
   given
 }
 
+// The words of these inputs have their degrees, and a word that's no input's has none.
 spec fn is_measured(
   given: [Degree],
-  words: [Word],
+  vocabulary: Vocabulary,
   inputs: [Variable],
   readings: [Fraction],
 ) -> Bool {
-  given.size == words.size
+  given.size == vocabulary.words.size
     and follows_readings(given, inputs, readings)
-    and every word, declared in words { declared.role is :input or given[word].is_zero() }
+    and every word in 0..given.size { belongs_to(word, vocabulary.inputs) or given[word].is_zero() }
+}
+
+pub spec fn belongs_to(word: Int, variables: [Variable]) -> Bool {
+  any variable in variables { variable.shapes.has(word) }
+}
+
+pub spec fn are_in_range(readings: [Fraction], inputs: [Variable]) -> Bool {
+  readings.size == inputs.size
+    and every at, input in inputs { is_within(readings[at], input.range) }
+}
+
+// These are the degrees that the rule file means for these readings.
+pub spec fn follows_book(degrees: [Degree], book: Rulebook, readings: [Fraction]) -> Bool {
+  degrees.size == book.vocabulary.words.size
+    and follows_readings(degrees, book.vocabulary.inputs, readings)
+    and every word in 0..degrees.size {
+      belongs_to(word, book.vocabulary.inputs) or follows_rules(degrees, word, book.rules)
+    }
 }
 
 // Each word of an input is as true as its shape is high at that input's reading.

@@ -2,10 +2,16 @@
 //
 // It tries a sample from each zone of each input, in every combination. It skips the combinations
 // that are left as soon as the inputs that it has chosen settle the answer.
-import ./inference { Condition, Link }
+part proofs/gaps
+
+import ./advice { are_in_range, follows_book, some_rule_applies }
+import ./degree { Degree, value_of }
+import ./fraction { Fraction }
+import ./inference { Chain, Condition, Link, is_in_order, mentions, truth }
+import ./range { Range, is_within }
 import ./rulebook { Rulebook }
-import ./vocabulary { Variable }
-import ./zones { Level, Stretch, Zone, zones_of }
+import ./vocabulary { Variable, is_well_declared }
+import ./zones { Level, Stretch, Zone, is_tiling, level_in, zones_of }
 
 // A stretch of each input, in the order of their declarations.
 pub type Gap = List<Stretch>
@@ -23,23 +29,73 @@ data Search { axes: List<Axis>, links: List<Link>, targets: List<Size> }
 
 // The gaps don't overlap, and together they hold all the readings that give `output` no setting.
 pub fn find(book: Rulebook, output: Variable) -> List<Gap> {
+  proved require is_well_declared(output, :output, book.vocabulary.words)
+  claim every gap in result { is_possible(gap, book.vocabulary.inputs) }
+
+  // Any readings are in a gap if no rule applies to them, and otherwise aren't.
+  claim every readings: List<Fraction> {
+    every degrees: List<Degree> {
+      if are_in_range(readings, book.vocabulary.inputs) and follows_book(degrees, book, readings) {
+        is_listed(readings, result) == not some_rule_applies(book.rules, output, degrees)
+      }
+    }
+  }
+
   targets = output.shapes.keys()
-  var needed = Set.of(targets), links = List<Link>()
-  for link in reverse book.chain.links {
+  var needed = Set.of(targets)
+  links = links_behind(book.chain, edit needed)
+  axes = book.vocabulary.inputs.map(input => axis_of(input, needed))
+  var given = List.filled(book.vocabulary.words.size, Bounds { least: 0, most: 0 })
+  for at, axis in axes {
+    invariant is_start(given, axes[..at], book.vocabulary.words.size)
+
+    axis.forget(edit given)
+  }
+
+  search = Search { axes, links, targets }
+  spec start = given
+  gaps = search.gaps_from(0, edit given)
+  prove search.is_for(book, output, needed)
+  prove every readings: List<Fraction> {
+    every degrees: List<Degree> {
+      if are_in_range(readings, book.vocabulary.inputs) and follows_book(degrees, book, readings) {
+        is_listed(readings, gaps) == not some_rule_applies(book.rules, output, degrees)
+      }
+    }
+  } by {
+    situation = situation_of(readings, degrees)
+    search_sees_situation(search, book, output, needed, start, readings, degrees)
+    prove is_listed(situation.readings[0..], gaps) == search.is_uncovered(situation)
+  }
+
+  gaps
+}
+
+// Returns the links that the needed words depend on, in order, and adds the words that those read.
+fn links_behind(chain: Chain, edit needed: Set<Size>) -> List<Link> {
+  claim needed.has_all(old needed), is_in_order(result), are_behind(result, chain.links, needed)
+
+  var links = List<Link>()
+  for at, link in reverse chain.links {
+    invariant needed.has_all(old needed), are_behind(links, chain.links[at..], needed)
+    invariant every earlier in 0..links.size {
+      every later in 0..=earlier {
+        not mentions(links[earlier].condition, links[later].conclusion)
+      }
+    }
+
     if not needed.has(link.conclusion) { continue }
     needed.extend(link.condition.words())
     links.push(link)
   }
 
   links.reverse()
-  axes = book.vocabulary.inputs.map(input => axis_of(input, needed))
-  var given = List.filled(book.vocabulary.words.size, Bounds { least: 0, most: 0 })
-  for axis in axes { axis.forget(edit given) }
-  Search { axes, links, targets }.gaps_from(0, edit given)
+  links
 }
 
 fn axis_of(input: Variable, needed: Set<Size>) -> Axis {
   proved require every _, shape in input.shapes { shape.fits(input.range) }
+  claim result.is_for(input, needed)
 
   words = input.shapes.keys().filter(word => needed.has(word))
   zones = zones_of(input.range, words.map(word => input.shapes[word]))
@@ -47,17 +103,42 @@ fn axis_of(input: Variable, needed: Set<Size>) -> Axis {
 }
 
 fn Axis.choose(self, zone: Zone, edit given: [Bounds]) {
+  proved require zone.levels.size == @words.size
+  claim every word in 0..given.size {
+    if @words.has(word) {
+      @is_chosen(word, given[word], zone)
+    } else {
+      given[word] == (old given)[word]
+    }
+  }
+
   for at, level in zone.levels {
+    invariant every word in 0..given.size {
+      if @words[..at].has(word) {
+        @is_chosen(word, given[word], zone)
+      } else {
+        given[word] == (old given)[word]
+      }
+    }
+
     given[@words[at]] = Bounds { least: Int(level), most: Int(level) }
   }
 }
 
 fn Axis.forget(self, edit given: [Bounds]) {
+  claim every word in 0..given.size {
+    given[word] == if @words.has(word) { unknown } else { (old given)[word] }
+  }
+
   for word in @words { given[word] = unknown }
 }
 
 // Returns the gaps in the axes from `first` on, for the zones that are chosen on the earlier ones.
 fn Search.gaps_from(self, first: Size, edit given: [Bounds]) -> List<Gap> {
+  proved require @is_valid(), first <= @axes.size
+  claim every word in 0..given.size { given[word] == (old given)[word] or given[word] == unknown }
+  claim @are_gaps(result, first, old given)
+
   support = @support(given)
   if support.least > 0 { return [] }
   if support.most == 0 { return [@axes[first..].map(axis => axis.whole)] }
@@ -65,20 +146,55 @@ fn Search.gaps_from(self, first: Size, edit given: [Bounds]) -> List<Gap> {
   // Neighboring zones are joined if they have the same gaps in the later axes.
   axis = @axes.get(first) else panic("the bounds meet once every input is chosen")
   var runs = List<(Stretch, List<Gap>)>()
-  for zone in axis.zones {
+  for at, zone in axis.zones {
+    invariant every word in 0..given.size {
+      axis.words.has(word) or given[word] == (old given)[word] or given[word] == unknown
+    }
+
+    invariant @are_runs(runs, first, at, old given)
+
     axis.choose(zone, edit given)
+    spec chosen = given
     rest = @gaps_from(first + 1, edit given)
+    proof zone_is_answered(self, first, at, rest, old given, chosen)
+    spec before = runs
     if edit runs.last() is some(run) and run.1 == rest {
       run.0.high = zone.stretch.high
+      proof longer_run(self, first, at, before, runs, old given)
     } else {
+      proof one_more_run(self, first, at, before, rest, old given)
       runs.push((zone.stretch, rest))
     }
   }
 
   axis.forget(edit given)
+  gaps = spread(runs)
+  proof runs_give_gaps(self, first, runs, gaps, old given)
+  gaps
+}
+
+// Puts each run's stretch in front of each of its gaps.
+fn spread(runs: [(Stretch, List<Gap>)]) -> List<Gap> {
+  claim is_spread(result, runs)
+
   var gaps = List<Gap>()
-  for (stretch, rest) in runs {
-    for gap in rest { gaps.push([stretch] + gap) }
+  for at, (stretch, rest) in runs {
+    invariant every gap in gaps { comes_from(gap, runs) }
+    invariant every run in runs[..at] {
+      every tail in run.1 { gaps.has([run.0] + tail) }
+    }
+
+    for done, gap in rest {
+      invariant every earlier in gaps { comes_from(earlier, runs) }
+      invariant every run in runs[..at] {
+        every tail in run.1 { gaps.has([run.0] + tail) }
+      }
+
+      invariant every tail in rest[..done] { gaps.has([stretch] + tail) }
+
+      prove ([stretch] + gap)[1..] == gap
+      gaps.push([stretch] + gap)
+    }
   }
 
   gaps
@@ -86,17 +202,52 @@ fn Search.gaps_from(self, first: Size, edit given: [Bounds]) -> List<Gap> {
 
 // Follows the chain as `Chain.infer` does, and returns the bounds of the output's truest word.
 fn Search.support(self, given: [Bounds]) -> Bounds {
+  proved require is_in_order(@links)
+  claim every situation: Situation {
+    if @allows(given, situation) {
+      (result.least <= 0 or not @is_uncovered(situation))
+        and (result.most > 0 or @is_uncovered(situation))
+    }
+  }
+
   var words = copy given
-  for link in @links {
-    words[link.conclusion] = words[link.conclusion].either(bounds_of(link.condition, words))
+  for at, link in @links {
+    invariant words.size == given.size
+    invariant every situation: Situation {
+      if @allows(given, situation) { @brackets(words, at, situation) }
+    }
+
+    spec before = words
+    bounds = bounds_of(link.condition, words)
+    words[link.conclusion] = words[link.conclusion].either(bounds)
+    prove every situation: Situation {
+      if @allows(given, situation) { @brackets(words, at + 1, situation) }
+    } by {
+      link_keeps_brackets(self, at, before, words, bounds, situation)
+    }
   }
 
   var support = Bounds { least: 0, most: 0 }
-  for word in @targets { support = support.either(words[word]) }
+  for at, word in @targets {
+    invariant every target in @targets[..at] {
+      target < words.size and words[target].most <= support.most
+    }
+
+    invariant support.least == 0 or any target in @targets[..at] {
+      target < words.size and words[target].least == support.least
+    }
+
+    support = support.either(words[word])
+  }
+
   support
 }
 
 fn bounds_of(condition: Condition, words: [Bounds]) -> Bounds {
+  claim every situation: Situation {
+    if bound_words_of(condition, words, situation) { result.has(situation.level(condition)) }
+  }
+
   match condition {
     :word(word) => words[word]
     :negated(inner) => bounds_of(inner, words).negated()
@@ -113,4 +264,19 @@ fn Bounds.both(self, other: Bounds) -> Bounds {
 
 fn Bounds.either(self, other: Bounds) -> Bounds {
   Bounds { least: max(@least, other.least), most: max(@most, other.most) }
+}
+
+// The rest is for claims.
+
+// The gap has some readings in it, and they're all in their ranges.
+pub spec fn is_possible(gap: [Stretch], inputs: [Variable]) -> Bool {
+  gap.size == inputs.size and every at, input in inputs { gap[at].is_in(input.range) }
+}
+
+pub spec fn is_inside(readings: [Fraction], gap: [Stretch]) -> Bool {
+  gap.size == readings.size and every at, stretch in gap { stretch.holds(readings[at]) }
+}
+
+pub spec fn is_listed(readings: [Fraction], gaps: [Gap]) -> Bool {
+  any gap in gaps { is_inside(readings, gap) }
 }

@@ -197,11 +197,11 @@ pub spec fn Zone.describes(self, shapes: [Shape]) -> Bool {
   }
 }
 
-pub proof fn joined_stretches(first: Stretch, next: Stretch, range: Range) {
-  require first.meets(next), first.is_in(range), next.is_in(range)
+pub proof fn joined_stretches(first: Stretch, next: Stretch) {
+  require first.meets(next), first.is_filled(), next.is_filled()
 
   spec both = Stretch { low: first.low, high: next.high }
-  claim both.is_in(range)
+  claim both.is_filled()
   claim every point: Fraction {
     both.holds(point) == (first.holds(point) or next.holds(point))
   }

@@ -7,13 +7,9 @@ proof fn outcome_follows_book(
   given: [Degree],
   degrees: [Degree],
 ) {
-  require is_measured(given, book.vocabulary.words, book.vocabulary.inputs, readings)
+  require is_measured(given, book.vocabulary, book.vocabulary.inputs, readings)
   require is_outcome(book.chain.links, given, degrees)
-  claim follows_readings(degrees, book.vocabulary.inputs, readings)
-  claim every word, declared in book.vocabulary.words {
-    declared.role is :input or follows_rules(degrees, word, book.rules)
-  }
-
+  claim follows_book(degrees, book, readings)
   claim every output in book.vocabulary.outputs {
     some_rule_applies(book.rules, output, degrees)
       == any word, _ in output.shapes { word < degrees.size and degrees[word].fraction.top() > 0 }
@@ -26,8 +22,8 @@ proof fn outcome_follows_book(
     fraction.equals_by_value(degrees[word].fraction, given[word].fraction)
   }
 
-  prove every word, declared in book.vocabulary.words {
-    if declared.role is not :input { follows_rules(degrees, word, book.rules) }
+  prove every word in 0..degrees.size {
+    if not belongs_to(word, book.vocabulary.inputs) { follows_rules(degrees, word, book.rules) }
   } by {
     prove inference.is_settled(word, book.chain.links, given[word], degrees)
   }
@@ -40,7 +36,7 @@ proof fn outcome_follows_book(
   }
 }
 
-proof fn applying_rules_give_support(rules: [Rule], output: Variable, degrees: [Degree]) {
+pub proof fn applying_rules_give_support(rules: [Rule], output: Variable, degrees: [Degree]) {
   require every word, _ in output.shapes { follows_rules(degrees, word, rules) }
   claim some_rule_applies(rules, output, degrees)
     == any word, _ in output.shapes { word < degrees.size and degrees[word].fraction.top() > 0 }

@@ -99,5 +99,5 @@ proof fn joined_zones(first: Zone, next: Zone, shapes: [Shape], range: Range) {
   spec both = Zone { ..first, stretch: Stretch { low: first.stretch.low, high: next.stretch.high } }
   claim both.stretch.is_in(range) and both.describes(shapes)
 
-  joined_stretches(first.stretch, next.stretch, range)
+  joined_stretches(first.stretch, next.stretch)
 }
