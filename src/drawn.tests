@@ -60,7 +60,7 @@ test "an uncovered condition is in one gap, and a covered one is in none" (seed:
   for at, output in model.of_kind(:output) {
     found = gaps.find(book, book.vocabulary.outputs[at])
     for gap in found {
-      expect advice.advise(book, gap.map(stretch => stretch.sample())).settings[at] is none
+      expect advice.advise(book, gaps.sample_of(gap)).settings[at] is none
     }
 
     for a in model.scales[0].probes() {

@@ -27,7 +27,8 @@ data Axis { whole: Stretch, words: List<Size>, zones: List<Zone> }
 
 data Search { axes: List<Axis>, links: List<Link>, targets: List<Size> }
 
-// The gaps don't overlap, and together they hold all the readings that give `output` no setting.
+// The gaps hold all the readings that give `output` no setting. That they don't overlap is only
+// tested.
 pub fn find(book: Rulebook, output: Variable) -> List<Gap> {
   proved require is_well_declared(output, :output, book.vocabulary.words)
   claim every gap in result { is_possible(gap, book.vocabulary.inputs) }
@@ -69,6 +70,15 @@ pub fn find(book: Rulebook, output: Variable) -> List<Gap> {
   }
 
   gaps
+}
+
+// Readings that stand for the gap, with one for each input.
+pub fn sample_of(gap: Gap) -> List<Fraction> {
+  claim every inputs: List<Variable> {
+    if is_possible(gap, inputs) { is_inside(result, gap) and are_in_range(result, inputs) }
+  }
+
+  gap.map(stretch => stretch.sample())
 }
 
 // Returns the links that the needed words depend on, in order, and adds the words that those read.
@@ -279,4 +289,13 @@ pub spec fn is_inside(readings: [Fraction], gap: [Stretch]) -> Bool {
 
 pub spec fn is_listed(readings: [Fraction], gaps: [Gap]) -> Bool {
   any gap in gaps { is_inside(readings, gap) }
+}
+
+// The two commands agree: `advise` gives an output no setting just for the readings in its gaps.
+pub proof fn gaps_agree_with_advice(book: Rulebook, at: Size, readings: [Fraction]) {
+  require at < book.vocabulary.outputs.size, are_in_range(readings, book.vocabulary.inputs)
+  claim if find(book, book.vocabulary.outputs[at]) returns gaps
+      and advice.advise(book, readings) returns given {
+    is_listed(readings, gaps) == (given.settings[at] is none)
+  }
 }

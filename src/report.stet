@@ -5,7 +5,7 @@ import ./advice { Advice, is_sound }
 import ./decimals
 import ./degree { Degree }
 import ./fraction { Fraction }
-import ./gaps { Gap }
+import ./gaps { Gap, sample_of }
 import ./range { Range, is_within }
 import ./ratio { is_at_most }
 import ./rulebook { Rulebook }
@@ -167,9 +167,10 @@ pub fn gaps_report(inputs: [Variable], output: Variable, gaps: [Gap]) -> Text {
 
 // The sample is written as the arguments that `advise` takes.
 fn gap_row(inputs: [Variable], gap: Gap) -> List<Text> {
+  readings = sample_of(gap)
   var sample = List<Text>(), limits = List<Text>()
   for at, input in inputs {
-    sample.push("{input.name}={decimals.exact(gap[at].sample())}")
+    sample.push("{input.name}={decimals.exact(readings[at])}")
     if limit_text(input, gap[at]) is some(limit) { limits.push(limit) }
   }
 
