@@ -169,6 +169,7 @@ pub spec fn is_sound(setting: Fraction?, output: Variable, degrees: [Degree]) ->
 }
 
 fn setting_for(output: Variable, degrees: [Degree]) -> Fraction? {
+  proved require every _, shape in output.shapes { shape.fits(output.range) }
   claim is_sound(result, output, degrees)
 
   balance_point(output.range, output.shapes.map((word, shape) => Conclusion {

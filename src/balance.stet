@@ -13,8 +13,8 @@ pub data Conclusion { shape: Shape, support: Degree }
 // An area, and the point at which it balances.
 data Weight { area: Fraction, center: Fraction }
 
-// Every shape has to have its corners in the range.
 pub fn balance_point(range: Range, conclusions: [Conclusion]) -> Fraction? {
+  proved require every conclusion in conclusions { conclusion.shape.fits(range) }
   claim if result is some(setting) { is_within(setting, range) }
   claim (result is none) == conclusions.all(conclusion => conclusion.support.is_zero())
 
@@ -46,18 +46,15 @@ fn outline_height(conclusions: [Conclusion], point: Fraction) -> Degree {
 
 // Returns points that rise through the range, with the outline straight from each to the next.
 fn outline_points(range: Range, conclusions: [Conclusion]) -> List<Fraction> {
+  proved require every conclusion in conclusions { conclusion.shape.fits(range) }
   claim every point in result { is_within(point, range) }
 
-  // The next point is last. At first these are just where a single conclusion bends.
-  var ahead =
+  bends = range.cut_at(
     conclusions.flat_map(each => each.shape.corners() + each.shape.crossings(each.support))
-  ahead.push(range.high)
-  ahead.sort_with((a, b) => b.is_below(a))
-  ahead.dedup()
-  ahead.retain(point => point != range.low)
-  if not ahead.all(point => range.has(point)) { panic("a word's corners are in its range") }
+  )
 
-  var points: List<Fraction> = [range.low]
+  // The next point is last. At first these are just where a single conclusion bends.
+  var ahead = bends[1..].reversed(), points: List<Fraction> = [range.low]
   while ahead.pop() is some(next) {
     invariant every point in points { is_within(point, range) }
     invariant every point in ahead { is_within(point, range) }

@@ -1,10 +1,11 @@
 // Stretches of a scale, such as a variable's declared range or the slope of a word.
 part proofs/range
 
+import big
 import ./decimals
 import ./degree { Degree, value_of }
 import ./fraction { Fraction, at_most }
-import ./ratio { Ratio, greatest, is_at_most, is_equal, least, whole }
+import ./ratio { Ratio, complement, greatest, is_at_most, is_equal, least, whole }
 
 pub type Range { pub readonly low: Fraction, pub readonly high: Fraction }
   claim not at_most(@high, @low)
@@ -36,11 +37,56 @@ pub fn Range.has(self, point: Fraction) -> Bool {
   not point.is_below(@low) and not @high.is_below(point)
 }
 
+// Returns these points and the ends of the range, from the lowest to the highest, without repeats.
+pub fn Range.cut_at(self, cuts: [Fraction]) -> List<Fraction> {
+  proved require every cut in cuts { is_within(cut, self) }
+  claim result.first() == @low and result.last() == @high and is_rising(result)
+  claim every point in result { is_within(point, self) }
+  claim every cut in cuts { result.has(cut) }
+
+  var points: List<Fraction> = cuts + [@low, @high]
+  points.sort_with((a, b) => a.is_below(b))
+  prove points.has(@low) and points.has(@high)
+  points.dedup()
+  prove points.has(@low) and points.has(@high)
+  prove every point in points { is_within(point, self) }
+  check_rising(points)
+  proof {
+    prove at_most(points[0], @low) and at_most(@high, points[points.size - 1])
+    fraction.equals_by_value(points[0], @low)
+    fraction.equals_by_value(points[points.size - 1], @high)
+  }
+
+  points
+}
+
+pub spec fn is_rising(points: [Fraction]) -> Bool {
+  every later in 0..points.size {
+    every earlier in 0..later { not at_most(points[later], points[earlier]) }
+  }
+}
+
+// A proof can't rely on the sort, because comparing big numbers isn't known to return.
+fn check_rising(points: [Fraction]) {
+  claim is_rising(points)
+
+  for at in 1..points.size {
+    invariant is_rising(points[..min(at, points.size)])
+
+    if not points[at - 1].is_below(points[at]) { panic("sorted points rise") }
+  }
+}
+
 // (point - low) / (high - low), which rises from 0 to 1 across the range.
 pub spec fn Range.line(self, point: Fraction) -> Ratio {
   claim result.bottom > 0
 
   point.value().minus(@low.value()).over(@high.value().minus(@low.value()))
+}
+
+// Whether the line is at this level at one of the points.
+pub spec fn Range.is_marked(self, level: Ratio, points: [Fraction]) -> Bool {
+  any point in points { is_equal(@line(point), level) }
 }
 
 // The same line, kept from going below 0 or above 1.
@@ -63,12 +109,21 @@ pub fn Range.progress(self, point: Fraction) -> Degree {
   part
 }
 
+// Whether `mean` is the mean of `a` and `b`, with these weights.
+pub spec fn is_mean(mean: Fraction, a: Fraction, b: Fraction, for_a: Int, for_b: Int) -> Bool {
+  mean.is_ratio(
+    a.top() * b.bottom() * for_a + b.top() * a.bottom() * for_b,
+    a.bottom() * b.bottom() * (for_a + for_b),
+  )
+}
+
 // Returns the point that's `part` of the way from `start` to `end`.
 pub fn between(start: Fraction, end: Fraction, part: Degree) -> Fraction {
   claim is_equal(
     result.value(),
     start.value().plus(end.value().minus(start.value()).times(value_of(part))),
   )
+  claim is_mean(result, start, end, complement(value_of(part)).top, value_of(part).top)
   claim (result == start) == (start == end or part.is_zero())
   claim (result == end) == (start == end or part.fraction.top() == part.fraction.bottom())
   claim if at_most(start, end) { at_most(start, result) and at_most(result, end) }

@@ -64,8 +64,35 @@ pub fn Shape.corners(self) -> List<Fraction> {
 
 // The point on each slope at which the word has this degree.
 pub fn Shape.crossings(self, level: Degree) -> List<Fraction> {
+  claim every scale: Range {
+    if @fits(scale) {
+      every point in result { is_within(point, scale) }
+    }
+  }
+
+  claim if @rise is some(rise) { rise.is_marked(value_of(level), result) }
+  claim if @fall is some(fall) { fall.is_marked(complement(value_of(level)), result) }
+
   var points = List<Fraction>()
-  if @rise is some(rise) { points.push(between(rise.low, rise.high, level)) }
-  if @fall is some(fall) { points.push(between(fall.high, fall.low, level)) }
+  if @rise is some(rise) {
+    points.push(between(rise.low, rise.high, level))
+    proof range.line_undoes_between(
+      rise,
+      points[0],
+      complement(value_of(level)).top,
+      value_of(level).top,
+    )
+  }
+
+  if @fall is some(fall) {
+    points.push(between(fall.high, fall.low, level))
+    proof range.line_undoes_between(
+      fall,
+      points[points.size - 1],
+      value_of(level).top,
+      complement(value_of(level)).top,
+    )
+  }
+
   points
 }

@@ -51,7 +51,8 @@ pub fn zones_of(range: Range, shapes: [Shape]) -> List<Zone> {
   claim is_tiling(result.map(zone => zone.stretch), range)
   claim every zone in result { zone.describes(shapes) }
 
-  corners = corners_of(range, shapes)
+  corners = range.cut_at(shapes.flat_map(shape => shape.corners()))
+  prove every shape in shapes { lists_corners(corners, shape) }
   var pieces = List<Stretch>()
   for at, corner in corners {
     invariant are_joined(pieces)
@@ -101,43 +102,6 @@ pub fn zones_of(range: Range, shapes: [Shape]) -> List<Zone> {
   }
 
   zones
-}
-
-// The shapes' corners and the ends of the range, from the lowest to the highest.
-fn corners_of(range: Range, shapes: [Shape]) -> List<Fraction> {
-  proved require every shape in shapes { shape.fits(range) }
-  claim result.first() == range.low and result.last() == range.high
-  claim is_rising(result), every corner in result { is_within(corner, range) }
-  claim every shape in shapes { lists_corners(result, shape) }
-
-  var corners = shapes.flat_map(shape => shape.corners()) + [range.low, range.high]
-  prove every shape in shapes { lists_corners(corners, shape) }
-  prove every corner in corners { is_within(corner, range) }
-  corners.sort_with((a, b) => a.is_below(b))
-  prove every shape in shapes { lists_corners(corners, shape) }
-  prove corners.has(range.low) and corners.has(range.high)
-  corners.dedup()
-  prove corners.has(range.low) and corners.has(range.high)
-  prove every corner in corners { is_within(corner, range) }
-  check_rising(corners)
-  proof {
-    prove at_most(corners[0], range.low) and at_most(range.high, corners[corners.size - 1])
-    fraction.equals_by_value(corners[0], range.low)
-    fraction.equals_by_value(corners[corners.size - 1], range.high)
-  }
-
-  corners
-}
-
-// A proof can't rely on the sort, because comparing big numbers isn't known to return.
-fn check_rising(points: [Fraction]) {
-  claim is_rising(points)
-
-  for at in 1..points.size {
-    invariant is_rising(points[..min(at, points.size)])
-
-    if not points[at - 1].is_below(points[at]) { panic("sorted corners rise") }
-  }
 }
 
 // The rest is for claims.

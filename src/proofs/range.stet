@@ -37,28 +37,29 @@ proof fn weighted_mean_is_between(
   for_b: Int,
 ) {
   require for_a >= 0, for_b >= 0, for_a + for_b > 0
-  require mean.is_ratio(
-    a.top() * b.bottom() * for_a + b.top() * a.bottom() * for_b,
-    a.bottom() * b.bottom() * (for_a + for_b),
-  )
+  require is_mean(mean, a, b, for_a, for_b)
   claim if at_most(a, b) { at_most(a, mean) and at_most(mean, b) }
 
   // The mean's distance from either end is a multiple of the distance between the ends.
-  distance = b.top() * a.bottom() - a.top() * b.bottom()
-  prove (mean.top() * a.bottom() - a.top() * mean.bottom()) * (b.bottom() * (for_a + for_b))
-    == distance * (mean.bottom() * for_b)
+  distance = b.value().minus(a.value()).top
+  from_a = mean.value().minus(a.value()).top
+  prove from_a * (b.bottom() * (for_a + for_b)) == distance * (mean.bottom() * for_b)
+  keeps_sign(from_a, b.bottom() * (for_a + for_b), distance, mean.bottom() * for_b)
 
   // That was its distance from a, and this is its distance from b.
-  prove (b.top() * mean.bottom() - mean.top() * b.bottom()) * (a.bottom() * (for_a + for_b))
-    == distance * (mean.bottom() * for_a)
+  to_b = b.value().minus(mean.value()).top
+  prove to_b * (a.bottom() * (for_a + for_b)) == distance * (mean.bottom() * for_a)
+  keeps_sign(to_b, a.bottom() * (for_a + for_b), distance, mean.bottom() * for_a)
+}
+
+proof fn keeps_sign(a: Int, b: Int, c: Int, d: Int) {
+  require a * b == c * d, b > 0, d >= 0
+  claim c < 0 or a >= 0
 }
 
 proof fn weighted_mean_at_end(a: Fraction, b: Fraction, mean: Fraction, for_a: Int, for_b: Int) {
   require for_a + for_b > 0
-  require mean.is_ratio(
-    a.top() * b.bottom() * for_a + b.top() * a.bottom() * for_b,
-    a.bottom() * b.bottom() * (for_a + for_b),
-  )
+  require is_mean(mean, a, b, for_a, for_b)
   claim (mean == a) == (a == b or for_b == 0)
 
   distance = b.top() * a.bottom() - a.top() * b.bottom()
@@ -72,4 +73,19 @@ proof fn weighted_mean_at_end(a: Fraction, b: Fraction, mean: Fraction, for_a: I
 proof fn zero_products(a: Int, b: Int, c: Int, d: Int, e: Int) {
   require a * b == c * (d * e), b > 0, d > 0
   claim (a == 0) == (c == 0 or e == 0)
+}
+
+pub proof fn line_undoes_between(range: Range, point: Fraction, for_low: Int, for_high: Int) {
+  require is_mean(point, range.low, range.high, for_low, for_high)
+  claim is_equal(range.line(point), Ratio { top: for_high, bottom: for_low + for_high })
+
+  from_low = point.value().minus(range.low.value()).top
+  width = range.high.value().minus(range.low.value()).top
+  prove from_low * (range.high.bottom() * (for_low + for_high))
+    == width * (point.bottom() * for_high)
+  big.multiply_both_sides(
+    range.low.bottom(),
+    from_low * (range.high.bottom() * (for_low + for_high)),
+    width * (point.bottom() * for_high),
+  )
 }

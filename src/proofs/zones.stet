@@ -1,12 +1,6 @@
 // Lemmas for the claims in zones.stet.
 part of zones
 
-spec fn is_rising(points: [Fraction]) -> Bool {
-  every later in 0..points.size {
-    every earlier in 0..later { not at_most(points[later], points[earlier]) }
-  }
-}
-
 spec fn lists_corners(points: [Fraction], shape: Shape) -> Bool {
   (if shape.rise is some(rise) { points.has(rise.low) and points.has(rise.high) })
     and (if shape.fall is some(fall) { points.has(fall.low) and points.has(fall.high) })
