@@ -3,9 +3,13 @@
 // Each conclusion is a word's shape, cut off at the degree to which the rules support it. The
 // outline is the highest of them at each point, so an overlap counts once. It's made of straight
 // lines, so the area below it divides into trapezoids, whose weights and centers are known.
-import ./degree { Degree, stronger, weaker }
-import ./fraction { Fraction }
-import ./range { Range, between, is_within }
+part proofs/straight
+
+import ./degree { Degree, stronger, value_of, weaker }
+import ./fraction { Fraction, at_most }
+import ./line { Line, is_from_to, level_line, rising_line }
+import ./range { Range, between, is_rising, is_within }
+import ./ratio { Ratio, complement, greatest, is_at_most, is_equal, least, whole }
 import ./shape { Shape }
 
 pub data Conclusion { shape: Shape, support: Degree }
@@ -35,12 +39,54 @@ pub fn balance_point(range: Range, conclusions: [Conclusion]) -> Fraction? {
 }
 
 fn Conclusion.height_at(self, point: Fraction) -> Degree {
-  weaker(@shape.degree_at(point), @support)
+  claim is_equal(value_of(result), @height(point))
+
+  degree = @shape.degree_at(point)
+  proof {
+    unfold @height(point)
+    ratio.equals_combine(
+      value_of(degree),
+      value_of(@support),
+      @shape.height(point),
+      value_of(@support),
+    )
+  }
+
+  weaker(degree, @support)
+}
+
+fn Conclusion.bends(self) -> List<Fraction> {
+  claim @bends_at(result)
+  claim every scale: Range {
+    if @shape.fits(scale) {
+      every point in result { is_within(point, scale) }
+    }
+  }
+
+  @shape.corners() + @shape.crossings(@support)
 }
 
 fn outline_height(conclusions: [Conclusion], point: Fraction) -> Degree {
+  claim is_equal(value_of(result), outline(conclusions, point))
+
   var height = Degree.zero()
-  for conclusion in conclusions { height = stronger(height, conclusion.height_at(point)) }
+  for at, conclusion in conclusions {
+    invariant is_equal(value_of(height), outline(conclusions[..at], point))
+
+    next = conclusion.height_at(point)
+    proof {
+      ratio.equals_combine(
+        value_of(height),
+        value_of(next),
+        outline(conclusions[..at], point),
+        conclusion.height(point),
+      )
+      prove conclusions[..at + 1][..at] == conclusions[..at]
+    }
+
+    height = stronger(height, next)
+  }
+
   height
 }
 
@@ -48,21 +94,50 @@ fn outline_height(conclusions: [Conclusion], point: Fraction) -> Degree {
 fn outline_points(range: Range, conclusions: [Conclusion]) -> List<Fraction> {
   proved require every conclusion in conclusions { conclusion.shape.fits(range) }
   claim every point in result { is_within(point, range) }
+  claim traces(result, range, conclusions)
 
-  bends = range.cut_at(
-    conclusions.flat_map(each => each.shape.corners() + each.shape.crossings(each.support))
-  )
+  var cuts = List<Fraction>()
+  for at, conclusion in conclusions {
+    invariant every cut in cuts { is_within(cut, range) }
+    invariant every each in conclusions[..at] { each.bends_at(cuts) }
+
+    spec before = cuts
+    own = conclusion.bends()
+    cuts.extend(own)
+    proof more_points_keep_bends(conclusion, own, cuts)
+    prove every each in conclusions[..at] { each.bends_at(cuts) } by {
+      more_points_keep_bends(each, before, cuts)
+    }
+  }
+
+  bends = range.cut_at(cuts)
+  prove every each in conclusions { each.bends_at(bends) } by {
+    more_points_keep_bends(each, cuts, bends)
+  }
+
+  prove every at in 1..bends.size { are_smooth(conclusions, bends[at - 1], bends[at]) } by {
+    smooth_between_bends(conclusions, bends, at)
+  }
 
   // The next point is last. At first these are just where a single conclusion bends.
   var ahead = bends[1..].reversed(), points: List<Fraction> = [range.low]
   while ahead.pop() is some(next) {
     invariant every point in points { is_within(point, range) }
     invariant every point in ahead { is_within(point, range) }
+    invariant points.first() == range.low and is_straight_along(conclusions, points)
+    invariant every at in 1..ahead.size { are_smooth(conclusions, ahead[at], ahead[at - 1]) }
+    invariant if ahead.last() is some(nearest) {
+      ahead[0] == range.high and are_smooth(conclusions, points[points.size - 1], nearest)
+    } else {
+      points.last() == range.high
+    }
 
     last = points[points.size - 1]
     if overtaking(conclusions, last, next) is some(part) {
+      crossing = between(last, next, part)
+      proof smooth_in_parts(conclusions, last, next, crossing)
       ahead.push(next)
-      ahead.push(between(last, next, part))
+      ahead.push(crossing)
     } else {
       points.push(next)
     }
@@ -74,14 +149,41 @@ fn outline_points(range: Range, conclusions: [Conclusion]) -> List<Fraction> {
 // Takes two points between which every conclusion is straight. Returns how far along the one that's
 // highest at `right` passes the one that's highest at `left`, or none if one is highest throughout.
 fn overtaking(conclusions: [Conclusion], left: Fraction, right: Fraction) -> Degree? {
+  proved require are_smooth(conclusions, left, right)
+  claim if result is none { is_straight(conclusions, left, right) }
+
   first = highest_at(conclusions, left)
   second = highest_at(conclusions, right)
   lead = first.height_at(left).fraction.minus(second.height_at(left).fraction)
   lag = second.height_at(right).fraction.minus(first.height_at(right).fraction)
+  proof if lead.sign() == 0 {
+    tie_shares_lead(
+      first,
+      second,
+      conclusions,
+      left,
+      value_of(first.height_at(left)),
+      value_of(second.height_at(left)),
+    )
+    leader_makes_straight(conclusions, second, left, right)
+  } else if lag.sign() == 0 {
+    tie_shares_lead(
+      second,
+      first,
+      conclusions,
+      right,
+      value_of(second.height_at(right)),
+      value_of(first.height_at(right)),
+    )
+    leader_makes_straight(conclusions, first, left, right)
+  }
+
   if lead.sign() == 0 or lag.sign() == 0 { none } else { Degree.share(lead, lag) }
 }
 
 fn highest_at(conclusions: [Conclusion], point: Fraction) -> read Conclusion {
+  claim conclusions.has(result) and leads(result, conclusions, point)
+
   height = outline_height(conclusions, point)
   conclusions.first_where(conclusion => conclusion.height_at(point) == height)
     else panic("the outline follows one of the conclusions")
@@ -107,5 +209,54 @@ fn Weight.plus(self, other: Weight) -> Weight {
   Weight {
     area: @area.plus(other.area),
     center: between(@center, other.center, Degree.share(other.area, @area)),
+  }
+}
+
+// The rest is for claims. It defines the balance point without saying how to find it.
+
+// The word's shape, cut off at its support.
+pub spec fn Conclusion.height(self, x: Fraction) -> Ratio {
+  opaque
+
+  claim result.bottom > 0 and result.top >= 0
+
+  least(@shape.height(x), value_of(@support))
+}
+
+// The highest of the conclusions at this point.
+pub spec fn outline(conclusions: [Conclusion], x: Fraction) -> Ratio {
+  claim result.bottom > 0 and result.top >= 0
+  claim every each in conclusions { is_at_most(each.height(x), result) }
+  claim result == whole(0) or any each in conclusions { result == each.height(x) }
+
+  last = conclusions.last() else return whole(0)
+  greatest(outline(conclusions[..conclusions.size - 1], x), last.height(x))
+}
+
+// The points go from one end of the range to the other, and the outline only bends at them.
+pub spec fn traces(points: [Fraction], range: Range, conclusions: [Conclusion]) -> Bool {
+  points.first() == range.low
+    and points.last() == range.high
+    and is_straight_along(conclusions, points)
+}
+
+pub spec fn is_straight_along(conclusions: [Conclusion], points: [Fraction]) -> Bool {
+  every at in 1..points.size { is_straight(conclusions, points[at - 1], points[at]) }
+}
+
+pub spec fn is_straight(conclusions: [Conclusion], left: Fraction, right: Fraction) -> Bool {
+  opaque
+
+  at_most(left, right) and any line: Line { follows_line(conclusions, line, left, right) }
+}
+
+pub spec fn follows_line(
+  conclusions: [Conclusion],
+  line: Line,
+  left: Fraction,
+  right: Fraction,
+) -> Bool {
+  line.scale > 0 and every x: Fraction {
+    if is_from_to(x, left, right) { is_equal(outline(conclusions, x), line.at(x)) }
   }
 }

@@ -73,6 +73,7 @@ pub fn Fraction.plus(self, other: Fraction) -> Fraction {
 }
 
 pub fn Fraction.minus(self, other: Fraction) -> Fraction {
+  claim (result.top() == 0) == @is_ratio(other.top(), other.bottom())
   claim result.is_ratio(
     @top() * other.bottom() - other.top() * @bottom(),
     @bottom() * other.bottom(),

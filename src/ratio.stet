@@ -67,3 +67,9 @@ pub proof fn equals_divide(a: Ratio, b: Ratio, c: Ratio, d: Ratio) {
   require is_equal(a, c), is_equal(b, d)
   claim is_equal(a.over(b), c.over(d))
 }
+
+pub proof fn equals_compare(a: Ratio, b: Ratio, c: Ratio, d: Ratio) {
+  require a.bottom > 0, b.bottom > 0, c.bottom > 0, d.bottom > 0
+  require is_equal(a, c), is_equal(b, d)
+  claim is_at_most(a, b) == is_at_most(c, d)
+}

@@ -5,6 +5,7 @@ pub proof fn line_crosses_range(range: Range, point: Fraction) {
   spec line = range.line(point)
   claim (line.top <= 0) == at_most(point, range.low)
   claim (line.top >= line.bottom) == at_most(range.high, point)
+  claim (line.top <= line.bottom) == at_most(point, range.high)
 
   prove line.top - line.bottom
     == point.value().minus(range.high.value()).top * (range.low.bottom() * range.low.bottom())
