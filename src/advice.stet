@@ -1,7 +1,7 @@
 // Turns one set of readings into settings.
 part proofs/advice
 
-import ./balance { Conclusion, balance_point }
+import ./balance { Conclusion, balance_point, is_balance_point }
 import ./decimals
 import ./degree { Degree, value_of }
 import ./fraction { Fraction }
@@ -66,6 +66,10 @@ pub fn advise(book: Rulebook, readings: [Fraction]) -> Advice {
   claim every at, output in book.vocabulary.outputs {
     result.settings[at] == setting_for(output, result.degrees)
       and is_sound(result.settings[at], output, result.degrees)
+  }
+
+  claim every at, output in book.vocabulary.outputs {
+    if result.settings[at] is some(setting) { is_balanced(setting, output, result.degrees) }
   }
 
   // An output gets a setting if a rule about it applies, however weakly, and otherwise doesn't.
@@ -168,9 +172,21 @@ pub spec fn is_sound(setting: Fraction?, output: Variable, degrees: [Degree]) ->
     }
 }
 
+// The setting is the balance point of the output's words that aren't false, each cut off at its
+// degree.
+pub spec fn is_balanced(setting: Fraction, output: Variable, degrees: [Degree]) -> Bool {
+  conclusions = output.shapes.map((word, shape) => Conclusion {
+    shape,
+    support: degrees.get(word) else Degree.zero(),
+  })
+
+  is_balance_point(setting, output.range, conclusions.filter(each => not each.support.is_zero()))
+}
+
 fn setting_for(output: Variable, degrees: [Degree]) -> Fraction? {
   proved require every _, shape in output.shapes { shape.fits(output.range) }
   claim is_sound(result, output, degrees)
+  claim if result is some(setting) { is_balanced(setting, output, degrees) }
 
   balance_point(output.range, output.shapes.map((word, shape) => Conclusion {
     shape,

@@ -3,12 +3,12 @@
 // Each conclusion is a word's shape, cut off at the degree to which the rules support it. The
 // outline is the highest of them at each point, so an overlap counts once. It's made of straight
 // lines, so the area below it divides into trapezoids, whose weights and centers are known.
-part proofs/straight
+part proofs/moments, proofs/straight
 
 import ./degree { Degree, stronger, value_of, weaker }
 import ./fraction { Fraction, at_most }
 import ./line { Line, is_from_to, level_line, rising_line }
-import ./range { Range, between, is_rising, is_within }
+import ./range { Range, between, is_between, is_rising, is_within }
 import ./ratio { Ratio, complement, greatest, is_at_most, is_equal, least, whole }
 import ./shape { Shape }
 
@@ -20,6 +20,10 @@ data Weight { area: Fraction, center: Fraction }
 pub fn balance_point(range: Range, conclusions: [Conclusion]) -> Fraction? {
   proved require every conclusion in conclusions { conclusion.shape.fits(range) }
   claim if result is some(setting) { is_within(setting, range) }
+  claim if result is some(setting) {
+    is_balance_point(setting, range, conclusions.filter(each => not each.support.is_zero()))
+  }
+
   claim (result is none) == conclusions.all(conclusion => conclusion.support.is_zero())
 
   supported = conclusions.filter(conclusion => not conclusion.support.is_zero())
@@ -27,14 +31,18 @@ pub fn balance_point(range: Range, conclusions: [Conclusion]) -> Fraction? {
 
   points = outline_points(range, supported)
   var total = Weight { area: Fraction.whole(0), center: range.low }
+  proof starts_with_nothing(total, supported, points[..1])
   for at in 1..points.size {
-    invariant is_within(total.center, range)
+    invariant is_within(total.center, range), total.is_total(supported, points[..at])
 
-    strip = strip_weight(supported, points[at - 1], points[at]) else continue
-    total = total.plus(strip)
+    spec before = total
+    strip = strip_weight(supported, points[at - 1], points[at])
+    if strip is some(weight) { total = total.plus(weight) }
+    proof one_more_strip(before, strip, total, supported, points, at)
   }
 
   if total.area.sign() == 0 { panic("a supported word has some area in its range") }
+  proof center_balances(total, supported, points)
   total.center
 }
 
@@ -192,27 +200,145 @@ fn highest_at(conclusions: [Conclusion], point: Fraction) -> read Conclusion {
 // Weighs the trapezoid below a straight piece of the outline. Returns none if it's flat on the
 // axis.
 fn strip_weight(conclusions: [Conclusion], left: Fraction, right: Fraction) -> Weight? {
+  claim is_strip(result, conclusions, left, right)
+  claim if result is some(weight) {
+    (if at_most(left, right) { is_from_to(weight.center, left, right) })
+      and (if at_most(right, left) { is_from_to(weight.center, right, left) })
+  }
+
   left_side = outline_height(conclusions, left).fraction
   right_side = outline_height(conclusions, right).fraction
   sides = left_side.plus(right_side)
+  spec (a, b) = (left_side.value(), right_side.value())
+  spec n = count_all(left.value(), right.value(), a, b)
+  spec area = strip_area(conclusions, left, right)
+  spec moment = strip_moment(conclusions, left, right)
+  proof {
+    count_of_strip(conclusions, left, right, a, b, n)
+    count_of_sum(sides.value(), a, b, n.a, n.b, n.units)
+    prove (sides.top() == 0) == (a.top == 0 and b.top == 0)
+    if sides.sign() == 0 { flat_strip_is_nothing(n, area, moment) }
+  }
+
   if sides.sign() == 0 { return none }
 
   // With sides a and b, a trapezoid balances (a + 2b) / (3a + 3b) of the way across.
-  Weight {
-    area: between(left_side, right_side, Degree.half()).times(right.minus(left)),
-    center: between(left, right, Degree.share(sides.plus(right_side), sides.plus(left_side))),
+  half = Degree.half()
+  (mean, width) = (between(left_side, right_side, half), right.minus(left))
+  (done, rest) = (sides.plus(right_side), sides.plus(left_side))
+  part = Degree.share(done, rest)
+  weight = Weight { area: mean.times(width), center: between(left, right, part) }
+  proof {
+    count_of_area(
+      weight.area.value(),
+      mean.value(),
+      width.value(),
+      value_of(half),
+      left.value(),
+      right.value(),
+      a,
+      b,
+      n,
+    )
+    count_of_sum(done.value(), sides.value(), b, n.a + n.b, n.b, n.units)
+    count_of_sum(rest.value(), sides.value(), a, n.a + n.b, n.a, n.units)
+    count_of_share(
+      value_of(part),
+      done.value(),
+      rest.value(),
+      n.a + n.b + n.b,
+      n.a + n.b + n.a,
+      n.units,
+    )
+    count_of_moment(
+      weight.center.value(),
+      weight.area.value(),
+      value_of(part),
+      left.value(),
+      right.value(),
+      n,
+    )
+    same_in_turn(weight.area.value(), n.area(), area)
+    same_in_turn(weight.moment(), n.moment(), moment)
   }
+
+  weight
 }
 
 // Two weights balance between their centers, and nearer to the heavier one.
 fn Weight.plus(self, other: Weight) -> Weight {
-  Weight {
-    area: @area.plus(other.area),
-    center: between(@center, other.center, Degree.share(other.area, @area)),
-  }
+  claim result.is_sum(self, other)
+  claim is_from_to(result.center, @center, other.center)
+    or is_from_to(result.center, other.center, @center)
+
+  part = Degree.share(other.area, @area)
+  both = Weight { area: @area.plus(other.area), center: between(@center, other.center, part) }
+  proof moments_add(self, other, both, value_of(part))
+  both
 }
 
 // The rest is for claims. It defines the balance point without saying how to find it.
+
+// The setting is the center of gravity of the area below the outline.
+pub spec fn is_balance_point(setting: Fraction, range: Range, conclusions: [Conclusion]) -> Bool {
+  any points: List<Fraction> {
+    traces(points, range, conclusions) and balances(setting, conclusions, points)
+  }
+}
+
+pub spec fn balances(setting: Fraction, conclusions: [Conclusion], points: [Fraction]) -> Bool {
+  area = area_below(conclusions, points)
+  area.top != 0 and is_equal(setting.value().times(area), moment_below(conclusions, points))
+}
+
+pub spec fn area_below(conclusions: [Conclusion], points: [Fraction]) -> Ratio {
+  if points.size < 2 { return whole(0) }
+  last = points.size - 1
+  area_below(conclusions, points[..last])
+    .plus(strip_area(conclusions, points[last - 1], points[last]))
+}
+
+pub spec fn moment_below(conclusions: [Conclusion], points: [Fraction]) -> Ratio {
+  if points.size < 2 { return whole(0) }
+  last = points.size - 1
+  moment_below(conclusions, points[..last])
+    .plus(strip_moment(conclusions, points[last - 1], points[last]))
+}
+
+pub spec fn strip_area(conclusions: [Conclusion], left: Fraction, right: Fraction) -> Ratio {
+  trapezoid_area(
+    left.value(),
+    right.value(),
+    outline(conclusions, left),
+    outline(conclusions, right),
+  )
+}
+
+pub spec fn strip_moment(conclusions: [Conclusion], left: Fraction, right: Fraction) -> Ratio {
+  trapezoid_moment(
+    left.value(),
+    right.value(),
+    outline(conclusions, left),
+    outline(conclusions, right),
+  )
+}
+
+// The integral of a straight line that goes from height a to height b.
+pub spec fn trapezoid_area(left: Ratio, right: Ratio, a: Ratio, b: Ratio) -> Ratio {
+  opaque
+
+  a.plus(b).times(right.minus(left)).over(whole(2))
+}
+
+// The integral of x times that line: (left * (2a + b) + right * (a + 2b)) * (right - left) / 6.
+pub spec fn trapezoid_moment(left: Ratio, right: Ratio, a: Ratio, b: Ratio) -> Ratio {
+  opaque
+
+  left.times(a.plus(b).plus(a))
+    .plus(right.times(a.plus(b).plus(b)))
+    .times(right.minus(left))
+    .over(whole(6))
+}
 
 // The word's shape, cut off at its support.
 pub spec fn Conclusion.height(self, x: Fraction) -> Ratio {

@@ -109,6 +109,13 @@ pub fn Range.progress(self, point: Fraction) -> Degree {
   part
 }
 
+// Whether `point` is start + (end - start) * part.
+pub spec fn is_between(point: Ratio, start: Ratio, end: Ratio, part: Ratio) -> Bool {
+  opaque
+
+  point.bottom > 0 and is_equal(point, start.plus(end.minus(start).times(part)))
+}
+
 // Whether `mean` is the mean of `a` and `b`, with these weights.
 pub spec fn is_mean(mean: Fraction, a: Fraction, b: Fraction, for_a: Int, for_b: Int) -> Bool {
   mean.is_ratio(
@@ -119,10 +126,7 @@ pub spec fn is_mean(mean: Fraction, a: Fraction, b: Fraction, for_a: Int, for_b:
 
 // Returns the point that's `part` of the way from `start` to `end`.
 pub fn between(start: Fraction, end: Fraction, part: Degree) -> Fraction {
-  claim is_equal(
-    result.value(),
-    start.value().plus(end.value().minus(start.value()).times(value_of(part))),
-  )
+  claim is_between(result.value(), start.value(), end.value(), value_of(part))
   claim is_mean(result, start, end, complement(value_of(part)).top, value_of(part).top)
   claim (result == start) == (start == end or part.is_zero())
   claim (result == end) == (start == end or part.fraction.top() == part.fraction.bottom())
@@ -138,6 +142,7 @@ pub fn between(start: Fraction, end: Fraction, part: Degree) -> Fraction {
     start.denominator.mul(end.denominator).mul(part.fraction.denominator),
   )
 
+  proof unfold is_between(point.value(), start.value(), end.value(), value_of(part))
   proof weighted_mean_is_between(start, end, point, left.value(), done.value())
   proof weighted_mean_is_between(end, start, point, done.value(), left.value())
   proof weighted_mean_at_end(start, end, point, left.value(), done.value())

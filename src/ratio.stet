@@ -63,6 +63,11 @@ pub proof fn equals_add(a: Ratio, b: Ratio, c: Ratio, d: Ratio) {
   claim is_equal(a.plus(b), c.plus(d)) and is_equal(a.minus(b), c.minus(d))
 }
 
+pub proof fn equals_multiply(a: Ratio, b: Ratio, c: Ratio, d: Ratio) {
+  require is_equal(a, c), is_equal(b, d)
+  claim is_equal(a.times(b), c.times(d))
+}
+
 pub proof fn equals_divide(a: Ratio, b: Ratio, c: Ratio, d: Ratio) {
   require is_equal(a, c), is_equal(b, d)
   claim is_equal(a.over(b), c.over(d))
