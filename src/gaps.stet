@@ -178,29 +178,32 @@ fn Search.gaps_from(self, first: Size, edit given: [Bounds]) -> List<Gap> {
   }
 
   axis.forget(edit given)
+  spec finished = runs
   gaps = spread(runs)
-  proof runs_give_gaps(self, first, runs, gaps, old given)
+  proof runs_give_gaps(self, first, finished, gaps, old given)
   gaps
 }
 
 // Puts each run's stretch in front of each of its gaps.
-fn spread(runs: [(Stretch, List<Gap>)]) -> List<Gap> {
+fn spread(take runs: List<(Stretch, List<Gap>)>) -> List<Gap> {
   claim is_spread(result, runs)
 
+  spec all = runs
   var gaps = List<Gap>()
-  for at, (stretch, rest) in runs {
-    invariant every gap in gaps { comes_from(gap, runs) }
-    invariant every run in runs[..at] {
-      every tail in run.1 { gaps.has([run.0] + tail) }
+  for at, run in take runs {
+    invariant every gap in gaps { comes_from(gap, all) }
+    invariant every earlier in all[..at] {
+      every tail in earlier.1 { gaps.has([earlier.0] + tail) }
     }
 
-    for done, gap in rest {
-      invariant every earlier in gaps { comes_from(earlier, runs) }
-      invariant every run in runs[..at] {
-        every tail in run.1 { gaps.has([run.0] + tail) }
+    var (stretch, rest) = run
+    for done, gap in take rest {
+      invariant every earlier in gaps { comes_from(earlier, all) }
+      invariant every earlier in all[..at] {
+        every tail in earlier.1 { gaps.has([earlier.0] + tail) }
       }
 
-      invariant every tail in rest[..done] { gaps.has([stretch] + tail) }
+      invariant every tail in all[at].1[..done] { gaps.has([stretch] + tail) }
 
       prove ([stretch] + gap)[1..] == gap
       gaps.push([stretch] + gap)
