@@ -1,4 +1,5 @@
 // Degrees of truth, and the fuzzy meanings of "not", "and" and "or".
+import big { Integer }
 import ./fraction { Fraction, at_most }
 import ./ratio { Ratio }
 
@@ -28,9 +29,15 @@ pub fn Degree.share(part: Fraction, rest: Fraction) -> Degree {
     part.top() * rest.bottom() + rest.top() * part.bottom(),
   )
 
-  ours = part.numerator.mul(rest.denominator)
-  theirs = rest.numerator.mul(part.denominator)
-  Degree { fraction: Fraction(ours, ours.add(theirs)) }
+  Degree.whole_share(part.numerator.mul(rest.denominator), rest.numerator.mul(part.denominator))
+}
+
+// The same, for whole numbers.
+pub fn Degree.whole_share(part: Integer, rest: Integer) -> Degree {
+  require part.sign() >= 0, rest.sign() >= 0, part.sign() > 0 or rest.sign() > 0
+  claim result.fraction.is_ratio(part.value(), part.value() + rest.value())
+
+  Degree { fraction: Fraction(part, part.add(rest)) }
 }
 
 pub fn Degree.is_zero(self) -> Bool { @fraction.numerator.is_zero() }

@@ -102,10 +102,17 @@ pub fn Range.progress(self, point: Fraction) -> Degree {
   if not @low.is_below(point) { return Degree.zero() }
   if not point.is_below(@high) { return Degree.one() }
 
-  done = point.minus(@low)
-  left = @high.minus(point)
-  part = Degree.share(done, left)
-  proof share_is_along(self, point, done.value(), left.value(), value_of(part))
+  // The distances to the ends, over one denominator. Reducing only their share saves much time.
+  done = point.numerator.mul(@low.denominator).sub(@low.numerator.mul(point.denominator))
+  left = @high.numerator.mul(point.denominator).sub(point.numerator.mul(@high.denominator))
+  part = Degree.whole_share(done.mul(@high.denominator), left.mul(@low.denominator))
+  proof share_is_along(
+    self,
+    point,
+    done.value() * @high.bottom(),
+    left.value() * @low.bottom(),
+    value_of(part),
+  )
   part
 }
 

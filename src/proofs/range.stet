@@ -11,23 +11,16 @@ pub proof fn line_crosses_range(range: Range, point: Fraction) {
     == point.value().minus(range.high.value()).top * (range.low.bottom() * range.low.bottom())
 }
 
-proof fn share_is_along(range: Range, point: Fraction, done: Ratio, left: Ratio, part: Ratio) {
-  require is_within(point, range), done.bottom > 0, left.bottom > 0, part.bottom > 0
-  require is_equal(done, point.value().minus(range.low.value()))
-  require is_equal(left, range.high.value().minus(point.value()))
-  require part.top * done.plus(left).top == done.top * left.bottom * part.bottom
+proof fn share_is_along(range: Range, point: Fraction, done: Int, left: Int, part: Ratio) {
+  require done == point.value().minus(range.low.value()).top * range.high.bottom()
+  require left == range.high.value().minus(point.value()).top * range.low.bottom()
+  require part.top * (done + left) == done * part.bottom
   claim is_equal(part, range.line(point))
 
-  from_low = point.value().minus(range.low.value())
-  to_high = range.high.value().minus(point.value())
-  width = range.high.value().minus(range.low.value())
-  ratio.equals_add(done, left, from_low, to_high)
-  prove is_equal(from_low.plus(to_high), width)
-  prove is_equal(done.plus(left), width)
-  prove done.plus(left).top > 0
-  ratio.equals_divide(done, done.plus(left), from_low, width)
-  prove is_equal(part, done.over(done.plus(left)))
-  prove is_equal(part, from_low.over(width))
+  prove range.line(point)
+    == Ratio { top: range.low.bottom() * done, bottom: range.low.bottom() * (done + left) }
+
+  big.multiply_both_sides(range.low.bottom(), part.top * (done + left), done * part.bottom)
 }
 
 proof fn weighted_mean_is_between(
