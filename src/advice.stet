@@ -212,8 +212,6 @@ pub proof fn rule_order_changes_no_advice(a: Rulebook, b: Rulebook, readings: [F
     from_a == from_b
   }
 
-  links_follow_rules(a, b)
-  links_follow_rules(b, a)
   if advise(a, readings) returns from_a and advise(b, readings) returns from_b {
     given = measure(a.vocabulary, readings)
     inference.rule_order_is_ignored(a.chain, b.chain, given, from_a.degrees, from_b.degrees)

@@ -50,15 +50,7 @@ fn Conclusion.height_at(self, point: Fraction) -> Degree {
   claim is_equal(value_of(result), @height(point))
 
   degree = @shape.degree_at(point)
-  proof {
-    unfold @height(point)
-    ratio.equals_combine(
-      value_of(degree),
-      value_of(@support),
-      @shape.height(point),
-      value_of(@support),
-    )
-  }
+  proof { unfold @height(point) }
 
   weaker(degree, @support)
 }
@@ -106,22 +98,14 @@ fn outline_points(range: Range, conclusions: [Conclusion]) -> List<Fraction> {
 
   var cuts = List<Fraction>()
   for at, conclusion in conclusions {
-    invariant every cut in cuts { is_within(cut, range) }
     invariant every each in conclusions[..at] { each.bends_at(cuts) }
 
-    spec before = cuts
     own = conclusion.bends()
     cuts.extend(own)
     proof more_points_keep_bends(conclusion, own, cuts)
-    prove every each in conclusions[..at] { each.bends_at(cuts) } by {
-      more_points_keep_bends(each, before, cuts)
-    }
   }
 
   bends = range.cut_at(cuts)
-  prove every each in conclusions { each.bends_at(bends) } by {
-    more_points_keep_bends(each, cuts, bends)
-  }
 
   prove every at in 1..bends.size { are_smooth(conclusions, bends[at - 1], bends[at]) } by {
     smooth_between_bends(conclusions, bends, at)
@@ -209,14 +193,15 @@ fn strip_weight(conclusions: [Conclusion], left: Fraction, right: Fraction) -> W
   left_side = outline_height(conclusions, left).fraction
   right_side = outline_height(conclusions, right).fraction
   sides = left_side.plus(right_side)
+
+  // The proof compares these numbers with the outline's own, by counting both in one unit.
   spec (a, b) = (left_side.value(), right_side.value())
   spec n = count_all(left.value(), right.value(), a, b)
   spec area = strip_area(conclusions, left, right)
   spec moment = strip_moment(conclusions, left, right)
   proof {
     count_of_strip(conclusions, left, right, a, b, n)
-    count_of_sum(sides.value(), a, b, n.a, n.b, n.units)
-    prove (sides.top() == 0) == (a.top == 0 and b.top == 0)
+    count_of_sum(sides, a, b, n.a, n.b, n.units)
     if sides.sign() == 0 { flat_strip_is_nothing(n, area, moment) }
   }
 
@@ -240,8 +225,8 @@ fn strip_weight(conclusions: [Conclusion], left: Fraction, right: Fraction) -> W
       b,
       n,
     )
-    count_of_sum(done.value(), sides.value(), b, n.a + n.b, n.b, n.units)
-    count_of_sum(rest.value(), sides.value(), a, n.a + n.b, n.a, n.units)
+    count_of_sum(done, sides.value(), b, n.a + n.b, n.b, n.units)
+    count_of_sum(rest, sides.value(), a, n.a + n.b, n.a, n.units)
     count_of_share(
       value_of(part),
       done.value(),

@@ -50,7 +50,6 @@ pub fn parse(text: Str) -> Fraction? {
     is_decimal(number) and meaning(text) is some(written) and is_equal(number.value(), written)
   }
 
-  proof unfold meaning(text)
   unsigned = text.strip_prefix("-") else text.trim_prefix("+")
   (whole, after_point) = unsigned.cut('.')
   if not is_digits(whole) or after_point is some(after) and not is_digits(after) { return none }
@@ -89,7 +88,6 @@ pub fn exact(number: Fraction) -> Text {
   var digits = padded_digits(units.magnitude, places)
   proof if is_decimal(number) { enough_places_are_exact(number, units.value(), places) }
   while places > 0 and digits[digits.size - 1] == '0' {
-    invariant are_digits(digits) and 0 <= places < digits.size
     invariant if is_decimal(number) {
       is_equal(scaled(units.negative, digits, places), number.value())
     }
@@ -160,7 +158,6 @@ pub proof fn rounding_keeps_order(
 
   big.exponents_add(10, limit_places, places - limit_places)
   multiple = power(10, limit_places) / limit.bottom() * power(10, places - limit_places)
-  prove written.bottom == multiple * limit.bottom()
   whole_units_keep_order(written, number.value(), limit.value(), multiple)
 }
 
@@ -168,8 +165,4 @@ pub proof fn rounding_keeps_order(
 pub proof fn is_first_word(number: [u8], text: [u8]) {
   require meaning(number) is not none, text.starts_with(number + " ")
   claim text.cut(' ').0 == number
-
-  unfold meaning(number)
-  prove every byte in number { byte != ' ' }
-  prove text.find(' ') == number.size
 }

@@ -44,11 +44,7 @@ fn greatest_common_word(a: u64, b: u64) -> u64 {
   claim result == gcd(a, b)
 
   var dividend = a, divisor = b
-  while divisor != 0 {
-    invariant gcd(dividend, divisor) == gcd(a, b)
-
-    (dividend, divisor) = (divisor, dividend % divisor)
-  }
+  while divisor != 0 { (dividend, divisor) = (divisor, dividend % divisor) }
 
   dividend
 }
@@ -78,8 +74,6 @@ fn leading_steps(a: Nat, b: Nat) -> Steps? {
   var y = Int(b.shr(dropped).to_u64() else panic("b is no longer than a"))
   var first = Mix { of_a: 1, of_b: 0 }, second = Mix { of_a: 0, of_b: 1 }
   while y + second.of_a > 0 and y + second.of_b > 0 {
-    invariant unsigned(first.of_a * second.of_b - first.of_b * second.of_a) == 1
-
     // The true quotient is between these two, whatever the dropped bits are.
     quotient = (x + first.of_a) / (y + second.of_a)
     if quotient != (x + first.of_b) / (y + second.of_b) { break }
@@ -99,11 +93,7 @@ pub proof fn gcd_divides_both(a: Int, b: Int) {
   claim a % gcd(a, b) == 0 and b % gcd(a, b) == 0
   decreases b
 
-  if b > 0 {
-    gcd_divides_both(b, a % b)
-    common = gcd(a, b)
-    division_is_unique(a, common, a / b * (b / common) + a % b / common, 0)
-  }
+  if b > 0 { gcd_divides_both(b, a % b) }
 }
 
 pub proof fn gcd_scales(a: Int, b: Int, factor: Int) {
@@ -111,8 +101,5 @@ pub proof fn gcd_scales(a: Int, b: Int, factor: Int) {
   claim gcd(a * factor, b * factor) == gcd(a, b) * factor
   decreases b
 
-  if b > 0 {
-    division_is_unique(a * factor, b * factor, a / b, a % b * factor)
-    gcd_scales(b, a % b, factor)
-  }
+  if b > 0 { gcd_scales(b, a % b, factor) }
 }

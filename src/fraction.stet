@@ -123,8 +123,6 @@ pub proof fn bottom_divides(number: Fraction, top: Int, bottom: Int) {
   require bottom > 0, number.is_ratio(top, bottom)
   claim bottom % number.bottom() == 0
 
-  prove unsigned(number.top()) * bottom == unsigned(top) * number.bottom()
-
   divisors.gcd_scales(unsigned(number.top()), number.bottom(), bottom)
   divisors.gcd_scales(unsigned(top), bottom, number.bottom())
   division_is_unique(bottom, number.bottom(), gcd(unsigned(top), bottom), 0)

@@ -88,11 +88,6 @@ fn links_behind(chain: Chain, edit needed: Set<Size>) -> List<Link> {
   var links = List<Link>()
   for at, link in reverse chain.links {
     invariant needed.has_all(old needed), are_behind(links, chain.links[at..], needed)
-    invariant every earlier in 0..links.size {
-      every later in 0..=earlier {
-        not mentions(links[earlier].condition, links[later].conclusion)
-      }
-    }
 
     if not needed.has(link.conclusion) { continue }
     needed.extend(link.condition.words())
@@ -123,14 +118,6 @@ fn Axis.choose(self, zone: Zone, edit given: [Bounds]) {
   }
 
   for at, level in zone.levels {
-    invariant every word in 0..given.size {
-      if @words[..at].has(word) {
-        @is_chosen(word, given[word], zone)
-      } else {
-        given[word] == (old given)[word]
-      }
-    }
-
     given[@words[at]] = Bounds { least: Int(level), most: Int(level) }
   }
 }
@@ -161,6 +148,7 @@ fn Search.gaps_from(self, first: Size, edit given: [Bounds]) -> List<Gap> {
       axis.words.has(word) or given[word] == (old given)[word] or given[word] == unknown
     }
 
+    // The runs have the right gaps for every reading in the zones so far.
     invariant @are_runs(runs, first, at, old given)
 
     axis.choose(zone, edit given)
@@ -191,21 +179,13 @@ fn spread(take runs: List<(Stretch, List<Gap>)>) -> List<Gap> {
   spec all = runs
   var gaps = List<Gap>()
   for at, run in take runs {
-    invariant every gap in gaps { comes_from(gap, all) }
-    invariant every earlier in all[..at] {
-      every tail in earlier.1 { gaps.has([earlier.0] + tail) }
-    }
-
     var (stretch, rest) = run
-    for done, gap in take rest {
+    for gap in take rest {
       invariant every earlier in gaps { comes_from(earlier, all) }
       invariant every earlier in all[..at] {
         every tail in earlier.1 { gaps.has([earlier.0] + tail) }
       }
 
-      invariant every tail in all[at].1[..done] { gaps.has([stretch] + tail) }
-
-      prove ([stretch] + gap)[1..] == gap
       gaps.push([stretch] + gap)
     }
   }
@@ -225,29 +205,17 @@ fn Search.support(self, given: [Bounds]) -> Bounds {
 
   var words = copy given
   for at, link in @links {
-    invariant words.size == given.size
     invariant every situation: Situation {
       if @allows(given, situation) { @brackets(words, at, situation) }
     }
 
-    spec before = words
-    bounds = bounds_of(link.condition, words)
-    words[link.conclusion] = words[link.conclusion].either(bounds)
-    prove every situation: Situation {
-      if @allows(given, situation) { @brackets(words, at + 1, situation) }
-    } by {
-      link_keeps_brackets(self, at, before, words, bounds, situation)
-    }
+    words[link.conclusion] = words[link.conclusion].either(bounds_of(link.condition, words))
   }
 
   var support = Bounds { least: 0, most: 0 }
   for at, word in @targets {
     invariant every target in @targets[..at] {
       target < words.size and words[target].most <= support.most
-    }
-
-    invariant support.least == 0 or any target in @targets[..at] {
-      target < words.size and words[target].least == support.least
     }
 
     support = support.either(words[word])

@@ -54,8 +54,6 @@ pub proof fn range_line_rises(range: Range, x: Fraction, y: Fraction) {
 proof fn line_rises(line: Line, x: Fraction, y: Fraction) {
   require line.scale > 0, line.slope > 0, at_most(x, y)
   claim is_at_most(line.at(x), line.at(y))
-
-  prove line.at(y).minus(line.at(x)).top == line.scale * line.slope * y.value().minus(x.value()).top
 }
 
 // A line that's no higher than another at two points is no higher between them.
@@ -70,8 +68,6 @@ pub proof fn lines_keep_order(a: Line, b: Line, left: Fraction, right: Fraction,
     scale: 1,
   }
 
-  lead_gives_order(a, b, lead, left)
-  lead_gives_order(a, b, lead, right)
   lead_gives_order(a, b, lead, x)
   if lead.slope >= 0 { stays_above_zero(lead, left, x) } else { stays_above_zero(lead, right, x) }
 }
@@ -80,8 +76,6 @@ proof fn lead_gives_order(a: Line, b: Line, lead: Line, x: Fraction) {
   require lead.base == b.base * a.scale - a.base * b.scale,
     lead.slope == b.slope * a.scale - a.slope * b.scale
   claim is_at_most(a.at(x), b.at(x)) == (lead.at(x).top >= 0)
-
-  prove b.at(x).minus(a.at(x)).top == lead.at(x).top * x.bottom()
 }
 
 proof fn stays_above_zero(line: Line, start: Fraction, x: Fraction) {

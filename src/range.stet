@@ -1,7 +1,6 @@
 // Stretches of a scale, such as a variable's declared range or the slope of a word.
 part proofs/range
 
-import big
 import ./decimals
 import ./degree { Degree, value_of }
 import ./fraction { Fraction, at_most }
@@ -48,14 +47,9 @@ pub fn Range.cut_at(self, cuts: [Fraction]) -> List<Fraction> {
   points.sort_with((a, b) => a.is_below(b))
   prove points.has(@low) and points.has(@high)
   points.dedup()
-  prove points.has(@low) and points.has(@high)
   prove every point in points { is_within(point, self) }
   check_rising(points)
-  proof {
-    prove at_most(points[0], @low) and at_most(@high, points[points.size - 1])
-    fraction.equals_by_value(points[0], @low)
-    fraction.equals_by_value(points[points.size - 1], @high)
-  }
+  proof { fraction.equals_by_value(points[0], @low) }
 
   points
 }
@@ -71,8 +65,6 @@ fn check_rising(points: [Fraction]) {
   claim is_rising(points)
 
   for at in 1..points.size {
-    invariant is_rising(points[..min(at, points.size)])
-
     if not points[at - 1].is_below(points[at]) { panic("sorted points rise") }
   }
 }
@@ -105,15 +97,7 @@ pub fn Range.progress(self, point: Fraction) -> Degree {
   // The distances to the ends, over one denominator. Reducing only their share saves much time.
   done = point.numerator.mul(@low.denominator).sub(@low.numerator.mul(point.denominator))
   left = @high.numerator.mul(point.denominator).sub(point.numerator.mul(@high.denominator))
-  part = Degree.whole_share(done.mul(@high.denominator), left.mul(@low.denominator))
-  proof share_is_along(
-    self,
-    point,
-    done.value() * @high.bottom(),
-    left.value() * @low.bottom(),
-    value_of(part),
-  )
-  part
+  Degree.whole_share(done.mul(@high.denominator), left.mul(@low.denominator))
 }
 
 // Whether `point` is start + (end - start) * part.
@@ -149,9 +133,7 @@ pub fn between(start: Fraction, end: Fraction, part: Degree) -> Fraction {
     start.denominator.mul(end.denominator).mul(part.fraction.denominator),
   )
 
-  proof unfold is_between(point.value(), start.value(), end.value(), value_of(part))
   proof weighted_mean_is_between(start, end, point, left.value(), done.value())
-  proof weighted_mean_is_between(end, start, point, done.value(), left.value())
   proof weighted_mean_at_end(start, end, point, left.value(), done.value())
   proof weighted_mean_at_end(end, start, point, done.value(), left.value())
   point

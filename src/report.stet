@@ -101,7 +101,6 @@ fn rounded_setting(setting: Fraction, range: Range) -> Text {
     decimals.rounding_keeps_order(printed, setting, places, range.low, low_places)
     decimals.rounding_keeps_order(printed, setting, places, range.high, high_places)
     big.exponents_add(10, 2, places - 2)
-    prove printed.bottom >= 100
   }
 
   number

@@ -41,8 +41,3 @@ pub proof fn applying_rules_give_support(rules: [Rule], output: Variable, degree
   claim some_rule_applies(rules, output, degrees)
     == any word, _ in output.shapes { word < degrees.size and degrees[word].fraction.top() > 0 }
 }
-
-proof fn links_follow_rules(a: Rulebook, b: Rulebook) {
-  require has_rules_of(b, a)
-  claim every link in a.chain.links { b.chain.links.has(link) }
-}

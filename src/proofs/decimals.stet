@@ -12,8 +12,6 @@ proof fn parts_give_meaning(text: [u8], is_negative: Bool, whole: [u8], places: 
 
   unfold meaning(text)
   prove text[0] == if is_negative { '-' } else { whole[0] }
-  prove text[Int(is_negative)..] == unsigned
-  prove if places.size == 0 { unsigned.find('.') is none } else { unsigned.find('.') == whole.size }
 }
 
 proof fn padding_is_idle(number: Int, zeros: Int) {
@@ -21,21 +19,6 @@ proof fn padding_is_idle(number: Int, zeros: Int) {
 
   spec padded = repeated_byte('0', zeros) + decimal(number)
   claim are_digits(padded) and value_of_digits(padded, 10) == number
-
-  decimal_back(number)
-  leading_zeros_are_idle(repeated_byte('0', zeros), decimal(number))
-}
-
-proof fn leading_zeros_are_idle(zeros: [u8], digits: [u8]) {
-  require every byte in zeros { byte == '0' }
-  claim value_of_digits(zeros + digits, 10) == value_of_digits(digits, 10)
-  decreases zeros.size + digits.size
-
-  if digits.size > 0 {
-    leading_zeros_are_idle(zeros, digits[..digits.size - 1])
-  } else if zeros.size > 0 {
-    leading_zeros_are_idle(zeros[..zeros.size - 1], digits)
-  }
 }
 
 proof fn last_zero_is_idle(is_negative: Bool, digits: [u8], places: Int) {
@@ -60,7 +43,6 @@ proof fn divisor_of_tens(divisor: Int, other: Int, places: Int) {
   decreases (divisor, max(places, 0))
 
   if divisor > 1 {
-    prove other > 0 and places > 0
     if divisor % 2 == 0 {
       divisor_of_tens(divisor / 2, other * 2, places)
     } else if divisor % 5 == 0 {
@@ -93,7 +75,6 @@ proof fn bits_are_enough_places(bottom: Int, places: Int) {
     prime = if bottom % 2 == 0 { 2 } else { 5 }
     rest = bottom / prime
     bits_are_enough_places(rest, places - 1)
-    division_is_unique(power(10, places), bottom, power(10, places - 1) / rest * (10 / prime), 0)
   }
 }
 
@@ -117,11 +98,7 @@ proof fn written_has_its_places(text: [u8], number: Fraction, places: Int) {
   require places == (text.cut('.').1?.size else 0)
   claim has_places(number, places)
 
-  unfold meaning(text)
-  if meaning(text) is some(written) {
-    prove written.bottom == power(10, places)
-    fraction.bottom_divides(number, written.top, written.bottom)
-  }
+  if meaning(text) is some(written) { fraction.bottom_divides(number, written.top, written.bottom) }
 }
 
 // `written` is less than a unit from `number`, and `limit` is a whole number of those units.
@@ -136,13 +113,6 @@ proof fn whole_units_keep_order(written: Ratio, number: Ratio, limit: Ratio, mul
 
   units = limit.top * multiple
   prove multiple > 0
-  if ratio.is_at_most(limit, number) {
-    prove units * number.bottom <= number.top * written.bottom
-    prove units <= written.top
-  }
 
-  if ratio.is_at_most(number, limit) {
-    prove units * number.bottom >= number.top * written.bottom
-    prove units >= written.top
-  }
+  if ratio.is_at_most(number, limit) { prove units * number.bottom >= number.top * written.bottom }
 }

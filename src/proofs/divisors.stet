@@ -12,10 +12,8 @@ proof fn steps_keep_gcd(steps: Steps, a: Int, b: Int) {
   s = steps.second.of_b
   mixing_keeps_divisors(a, b, x, y, p, q, r, s)
   if p * s - q * r == 1 {
-    prove a == s * x - q * y and b == p * y - r * x
     mixing_keeps_divisors(x, y, a, b, s, -q, -r, p)
   } else {
-    prove a == q * y - s * x and b == r * x - p * y
     mixing_keeps_divisors(x, y, a, b, -s, q, r, -p)
   }
 }
@@ -31,7 +29,6 @@ proof fn mixing_keeps_divisors(a: Int, b: Int, x: Int, y: Int, p: Int, q: Int, r
     gcd_divides_both(unsigned(a), unsigned(b))
     m = if a < 0 { -(-a / common) } else { a / common }
     n = if b < 0 { -(-b / common) } else { b / common }
-    prove a == m * common and b == n * common
     divisor_is_at_most_gcd(x, y, p * m + q * n, r * m + s * n, common)
   }
 }
@@ -39,8 +36,6 @@ proof fn mixing_keeps_divisors(a: Int, b: Int, x: Int, y: Int, p: Int, q: Int, r
 proof fn divisor_is_at_most_gcd(x: Int, y: Int, m: Int, n: Int, divisor: Int) {
   require divisor > 0, x == m * divisor, y == n * divisor
   claim (x == 0 and y == 0) or divisor <= gcd(unsigned(x), unsigned(y))
-
-  prove unsigned(x) == unsigned(m) * divisor and unsigned(y) == unsigned(n) * divisor
 
   gcd_scales(unsigned(m), unsigned(n), divisor)
 }

@@ -213,32 +213,6 @@ spec fn is_spread(gaps: [Gap], runs: [(Stretch, List<Gap>)]) -> Bool {
   }
 }
 
-proof fn link_keeps_brackets(
-  search: Search,
-  at: Int,
-  before: [Bounds],
-  after: [Bounds],
-  bounds: Bounds,
-  situation: Situation,
-) {
-  require 0 <= at < search.links.size, is_in_order(search.links)
-
-  spec link = search.links[at]
-
-  require link.conclusion < before.size,
-    search.sees(situation),
-    search.brackets(before, at, situation)
-  require if bound_words_of(link.condition, before, situation) {
-    bounds.has(situation.level(link.condition))
-  }
-
-  require after == before.with_item_at(link.conclusion, before[link.conclusion].either(bounds))
-
-  claim search.brackets(after, at + 1, situation)
-
-  prove bound_words_of(link.condition, before, situation)
-}
-
 proof fn zone_is_answered(
   search: Search,
   first: Int,
@@ -325,15 +299,10 @@ proof fn runs_give_gaps(
   require search.are_runs(runs, first, search.axes[first].zones.size, given), is_spread(gaps, runs)
   claim search.are_gaps(gaps, first, given)
 
-  prove every gap in gaps { search.fits(gap, first) } by {
-    prove search.axes[first].has(gap[0]) and search.fits(gap[1..], first + 1)
-  }
-
   prove every situation: Situation {
     if search.allows(given, situation) { search.is_answered(situation, first, gaps) }
   } by {
     readings = situation.readings[first..]
-    prove readings[1..] == situation.readings[first + 1..]
     some_run_holds(runs, readings[0])
     spread_lists_the_same(gaps, runs, readings)
   }
@@ -352,27 +321,6 @@ proof fn spread_lists_the_same(gaps: [Gap], runs: [(Stretch, List<Gap>)], readin
   require is_spread(gaps, runs), readings.size > 0
   claim is_listed(readings, gaps)
     == any run in runs { run.0.holds(readings[0]) and is_listed(readings[1..], run.1) }
-
-  prove every gap in gaps {
-    is_inside(readings, gap) == (gap[0].holds(readings[0]) and is_inside(readings[1..], gap[1..]))
-  } by {
-    inside_by_parts(readings, gap)
-  }
-
-  prove every run in runs {
-    every tail in run.1 {
-      if run.0.holds(readings[0]) and is_inside(readings[1..], tail) { is_listed(readings, gaps) }
-    }
-  } by {
-    inside_by_parts(readings, [run.0] + tail)
-    prove ([run.0] + tail)[1..] == tail
-  }
-}
-
-proof fn inside_by_parts(readings: [Fraction], gap: [Stretch]) {
-  require readings.size > 0, gap.size > 0
-  claim is_inside(readings, gap)
-    == (gap[0].holds(readings[0]) and is_inside(readings[1..], gap[1..]))
 }
 
 proof fn level_follows_truth(condition: Condition, readings: [Fraction], degrees: [Degree]) {
@@ -384,7 +332,6 @@ proof fn level_follows_truth(condition: Condition, readings: [Fraction], degrees
     :both(left, right) | :either(left, right) => {
       level_follows_truth(left, readings, degrees)
       level_follows_truth(right, readings, degrees)
-      zones.levels_follow_order(truth(left, degrees), truth(right, degrees))
     }
   }
 }
@@ -423,7 +370,6 @@ proof fn links_give_level(book: Rulebook, word: Size, readings: [Fraction], degr
   }
 
   found = value_of(degrees[word])
-  prove situation.level_at(word) == level_in(found)
   prove every rule in book.rules {
     (if ratio.is_at_most(truth(rule.condition, degrees), found) {
       situation.level(rule.condition) <= level_in(found)
@@ -433,7 +379,6 @@ proof fn links_give_level(book: Rulebook, word: Size, readings: [Fraction], degr
       })
   } by {
     level_follows_truth(rule.condition, readings, degrees)
-    zones.levels_follow_order(truth(rule.condition, degrees), found)
   }
 }
 

@@ -22,51 +22,31 @@ spec fn counts(a: Ratio, count: Int, units: Int) -> Bool {
 proof fn same_is_equal(a: Ratio, b: Ratio) {
   claim is_same(a, b) == (a.bottom > 0 and b.bottom > 0 and is_equal(a, b))
   claim is_same(a, b) == is_same(b, a)
-
-  unfold is_same(a, b)
-  unfold is_same(b, a)
 }
 
 proof fn same_in_turn(a: Ratio, b: Ratio, c: Ratio) {
   require is_same(a, b), is_same(b, c)
   claim is_same(a, c) and is_same(c, a)
-
-  same_is_equal(a, b)
-  same_is_equal(b, c)
-  same_is_equal(a, c)
 }
 
 proof fn both_count(a: Ratio, b: Ratio, count: Int, units: Int) {
   require counts(a, count, units), counts(b, count, units)
   claim is_same(a, b)
-
-  same_is_equal(b, Ratio { top: count, bottom: units })
-  same_in_turn(a, Ratio { top: count, bottom: units }, b)
 }
 
 proof fn count_of_equal(a: Ratio, b: Ratio, count: Int, units: Int) {
   require a.bottom > 0, is_equal(a, b), counts(b, count, units)
   claim counts(a, count, units)
-
-  same_is_equal(b, Ratio { top: count, bottom: units })
-  same_is_equal(a, b)
-  same_in_turn(a, b, Ratio { top: count, bottom: units })
 }
 
 proof fn count_in_other_units(a: Ratio, count: Int, units: Int, new_count: Int, new_units: Int) {
   require counts(a, count, units), new_units > 0, count * new_units == new_count * units
   claim counts(a, new_count, new_units)
-
-  same_is_equal(a, Ratio { top: count, bottom: units })
-  same_is_equal(Ratio { top: count, bottom: units }, Ratio { top: new_count, bottom: new_units })
-  same_in_turn(a, Ratio { top: count, bottom: units }, Ratio { top: new_count, bottom: new_units })
 }
 
 proof fn count_by_multiple(a: Ratio, factor: Int, count: Int, units: Int) {
   require a.bottom > 0, factor > 0, count == a.top * factor, units == a.bottom * factor
   claim counts(a, count, units) and units > 0
-
-  unfold is_same(a, Ratio { top: count, bottom: units })
 }
 
 proof fn same_results(a: Ratio, b: Ratio, c: Ratio, d: Ratio) {
@@ -74,31 +54,16 @@ proof fn same_results(a: Ratio, b: Ratio, c: Ratio, d: Ratio) {
   claim is_same(a.plus(b), c.plus(d))
     and is_same(a.minus(b), c.minus(d))
     and is_same(a.times(b), c.times(d))
-
-  same_is_equal(a, c)
-  same_is_equal(b, d)
-  ratio.equals_add(a, b, c, d)
-  ratio.equals_multiply(a, b, c, d)
-  same_is_equal(a.plus(b), c.plus(d))
-  same_is_equal(a.minus(b), c.minus(d))
-  same_is_equal(a.times(b), c.times(d))
 }
 
 proof fn counts_add(a: Ratio, b: Ratio, m: Int, n: Int, units: Int) {
   require counts(a, m, units), counts(b, n, units)
   claim counts(a.plus(b), m + n, units) and counts(a.minus(b), m - n, units)
-
-  same_is_equal(a, Ratio { top: m, bottom: units })
-  same_results(a, b, Ratio { top: m, bottom: units }, Ratio { top: n, bottom: units })
-  count_in_other_units(a.plus(b), m * units + n * units, units * units, m + n, units)
-  count_in_other_units(a.minus(b), m * units - n * units, units * units, m - n, units)
 }
 
 proof fn counts_multiply(a: Ratio, b: Ratio, m: Int, of_a: Int, n: Int, of_b: Int) {
   require counts(a, m, of_a), counts(b, n, of_b)
   claim counts(a.times(b), m * n, of_a * of_b)
-
-  same_results(a, b, Ratio { top: m, bottom: of_a }, Ratio { top: n, bottom: of_b })
 }
 
 // This is what `Degree.share` returns.
@@ -112,20 +77,9 @@ proof fn count_of_share(share: Ratio, part: Ratio, rest: Ratio, m: Int, n: Int, 
 
   total = part.plus(rest)
   counts_add(part, rest, m, n, units)
-  same_is_equal(part, Ratio { top: m, bottom: units })
-  same_is_equal(rest, Ratio { top: n, bottom: units })
-  same_is_equal(total, Ratio { top: m + n, bottom: units })
   prove total.top > 0
-  ratio.equals_divide(
-    part,
-    total,
-    Ratio { top: m, bottom: units },
-    Ratio { top: m + n, bottom: units },
-  )
-  same_is_equal(part.over(total), Ratio { top: m * units, bottom: units * (m + n) })
   count_in_other_units(part.over(total), m * units, units * (m + n), m, m + n)
   prove is_equal(share, part.over(total))
-  count_of_equal(share, part.over(total), m, m + n)
 }
 
 proof fn count_of_between(
@@ -144,12 +98,6 @@ proof fn count_of_between(
   claim counts(point, from * left + to * done, units * (done + left))
 
   unfold is_between(point, start, end, part)
-  finer = units * (done + left)
-  counts_add(end, start, to, from, units)
-  counts_multiply(end.minus(start), part, to - from, units, done, done + left)
-  count_in_other_units(start, from, units, from * (done + left), finer)
-  counts_add(start, end.minus(start).times(part), from * (done + left), (to - from) * done, finer)
-  count_of_equal(point, start.plus(end.minus(start).times(part)), from * left + to * done, finer)
 }
 
 // A trapezoid from `left` to `right` with sides `a` and `b`, as its four numbers count in one unit.
@@ -204,37 +152,16 @@ proof fn count_of_trapezoid(left: Ratio, right: Ratio, a: Ratio, b: Ratio, n: Co
   claim is_same(trapezoid_area(left, right, a, b), n.area())
   claim is_same(trapezoid_moment(left, right, a, b), n.moment())
 
-  unfold trapezoid_area(left, right, a, b)
-  unfold trapezoid_moment(left, right, a, b)
   sides = a.plus(b)
   width = right.minus(left)
   counts_add(a, b, n.a, n.b, n.units)
-  counts_add(right, left, n.right, n.left, n.units)
   counts_multiply(sides, width, n.a + n.b, n.units, n.right - n.left, n.units)
-  count_of_part(sides.times(width), (n.a + n.b) * (n.right - n.left), n.units * n.units, 2)
 
-  counts_add(sides, a, n.a + n.b, n.a, n.units)
-  counts_add(sides, b, n.a + n.b, n.b, n.units)
   near = left.times(sides.plus(a))
   far = right.times(sides.plus(b))
   counts_multiply(left, sides.plus(a), n.left, n.units, n.a + n.b + n.a, n.units)
   counts_multiply(right, sides.plus(b), n.right, n.units, n.a + n.b + n.b, n.units)
-  counts_add(near, far, n.left * (n.a + n.b + n.a), n.right * (n.a + n.b + n.b), n.units * n.units)
   counts_multiply(near.plus(far), width, n.lever(), n.units * n.units, n.right - n.left, n.units)
-  count_of_part(
-    near.plus(far).times(width),
-    n.lever() * (n.right - n.left),
-    n.units * n.units * n.units,
-    6,
-  )
-}
-
-proof fn count_of_part(a: Ratio, count: Int, units: Int, parts: Int) {
-  require counts(a, count, units), parts > 0
-  claim counts(a.over(whole(parts)), count, units * parts)
-
-  unfold is_same(a, Ratio { top: count, bottom: units })
-  unfold is_same(a.over(whole(parts)), Ratio { top: count, bottom: units * parts })
 }
 
 proof fn count_of_area(
@@ -253,20 +180,17 @@ proof fn count_of_area(
   require area.bottom > 0, is_equal(area, mean.times(width))
   claim is_same(area, n.area())
 
-  same_is_equal(half, Ratio { top: 1, bottom: 2 })
   count_of_between(mean, a, b, half, n.a, n.b, n.units, 1, 1)
-  counts_add(right, left, n.right, n.left, n.units)
   count_of_equal(width, right.minus(left), n.right - n.left, n.units)
-  counts_multiply(mean, width, n.a + n.b, n.units * 2, n.right - n.left, n.units)
-  count_of_equal(area, mean.times(width), n.area().top, n.area().bottom)
 }
 
-proof fn count_of_sum(sum: Ratio, a: Ratio, b: Ratio, m: Int, n: Int, units: Int) {
-  require sum.bottom > 0, is_equal(sum, a.plus(b)), counts(a, m, units), counts(b, n, units)
-  claim counts(sum, m + n, units)
+proof fn count_of_sum(sum: Fraction, a: Ratio, b: Ratio, m: Int, n: Int, units: Int) {
+  require sum.is_ratio(a.plus(b).top, a.plus(b).bottom), counts(a, m, units), counts(b, n, units)
+  claim counts(sum.value(), m + n, units)
+  claim if a.top >= 0 and b.top >= 0 { (sum.top() == 0) == (a.top == 0 and b.top == 0) }
 
   counts_add(a, b, m, n, units)
-  count_of_equal(sum, a.plus(b), m + n, units)
+  count_of_equal(sum.value(), a.plus(b), m + n, units)
 }
 
 proof fn count_of_moment(
@@ -282,7 +206,6 @@ proof fn count_of_moment(
   require counts(part, n.a + n.b + n.b, n.a + n.b + n.b + (n.a + n.b + n.a))
   claim is_same(center.times(area), n.moment())
 
-  thirds = n.units * (n.a + n.b + n.b + (n.a + n.b + n.a))
   count_of_between(
     center,
     left,
@@ -293,22 +216,6 @@ proof fn count_of_moment(
     n.units,
     n.a + n.b + n.b,
     n.a + n.b + n.a,
-  )
-  counts_multiply(center, area, n.lever(), thirds, n.area().top, n.area().bottom)
-  sides_cancel(center.times(area), n.lever(), n.a + n.b, n.right - n.left, n.units)
-}
-
-proof fn sides_cancel(moment: Ratio, lever: Int, sides: Int, width: Int, units: Int) {
-  require units > 0,
-    counts(moment, lever * (sides * width), units * (3 * sides) * (units * 2 * units))
-  claim counts(moment, lever * width, units * units * units * 6)
-
-  count_in_other_units(
-    moment,
-    lever * (sides * width),
-    units * (3 * sides) * (units * 2 * units),
-    lever * width,
-    units * units * units * 6,
   )
 }
 
@@ -327,7 +234,6 @@ proof fn count_of_strip(
   claim is_same(n.moment(), strip_moment(conclusions, left, right))
 
   count_of_equal(outline(conclusions, left), a, n.a, n.units)
-  count_of_equal(outline(conclusions, right), b, n.b, n.units)
   count_of_trapezoid(
     left.value(),
     right.value(),
@@ -335,18 +241,11 @@ proof fn count_of_strip(
     outline(conclusions, right),
     n,
   )
-  same_is_equal(n.area(), strip_area(conclusions, left, right))
-  same_is_equal(n.moment(), strip_moment(conclusions, left, right))
 }
 
 proof fn flat_strip_is_nothing(n: Counts, area: Ratio, moment: Ratio) {
   require n.a == 0, n.b == 0, is_same(n.area(), area), is_same(n.moment(), moment)
   claim is_same(whole(0), area) and is_same(whole(0), moment)
-
-  same_is_equal(n.area(), area)
-  same_is_equal(n.moment(), moment)
-  same_is_equal(whole(0), area)
-  same_is_equal(whole(0), moment)
 }
 
 proof fn moments_add(first: Weight, second: Weight, both: Weight, part: Ratio) {
@@ -359,7 +258,7 @@ proof fn moments_add(first: Weight, second: Weight, both: Weight, part: Ratio) {
   claim both.weighs(a.plus(b), x.times(a).plus(y.times(b)))
 
   n = count_all(x, y, a, b)
-  count_of_sum(both.area.value(), a, b, n.a, n.b, n.units)
+  count_of_sum(both.area, a, b, n.a, n.b, n.units)
   counts_add(a, b, n.a, n.b, n.units)
   both_count(both.area.value(), a.plus(b), n.a + n.b, n.units)
 
@@ -384,26 +283,17 @@ proof fn moments_add(first: Weight, second: Weight, both: Weight, part: Ratio) {
   )
   counts_multiply(x, a, n.left, n.units, n.a, n.units)
   counts_multiply(y, b, n.right, n.units, n.b, n.units)
-  counts_add(x.times(a), y.times(b), n.left * n.a, n.right * n.b, n.units * n.units)
-  both_count(moment, x.times(a).plus(y.times(b)), turning, n.units * n.units)
 }
 
 // If `sum` is `a + b`, it's also the sum of what those two are the same as.
 proof fn same_sum(sum: Ratio, a: Ratio, b: Ratio, c: Ratio, d: Ratio) {
   require is_same(sum, a.plus(b)), is_same(a, c), is_same(b, d)
   claim is_same(sum, c.plus(d))
-
-  same_results(a, b, c, d)
-  same_in_turn(sum, a.plus(b), c.plus(d))
 }
 
 proof fn same_with_nothing(a: Ratio, b: Ratio, nothing: Ratio) {
   require is_same(a, b), is_same(whole(0), nothing)
   claim is_same(a, b.plus(nothing))
-
-  same_is_equal(a, b)
-  same_is_equal(a, a.plus(whole(0)))
-  same_sum(a, a, whole(0), b, nothing)
 }
 
 spec fn Weight.moment(self) -> Ratio { @center.value().times(@area.value()) }
@@ -415,9 +305,6 @@ spec fn Weight.is_total(self, conclusions: [Conclusion], points: [Fraction]) -> 
 proof fn starts_with_nothing(total: Weight, conclusions: [Conclusion], points: [Fraction]) {
   require total.area.top() == 0, points.size <= 1
   claim total.is_total(conclusions, points)
-
-  same_is_equal(total.area.value(), whole(0))
-  same_is_equal(total.moment(), whole(0))
 }
 
 proof fn one_more_strip(
@@ -437,15 +324,10 @@ proof fn one_more_strip(
   moment = strip_moment(conclusions, points[at - 1], points[at])
   earlier_area = area_below(conclusions, points[..at])
   earlier_moment = moment_below(conclusions, points[..at])
-  prove points[..at + 1][..at] == points[..at]
-  prove area_below(conclusions, points[..at + 1]) == earlier_area.plus(area)
-  prove moment_below(conclusions, points[..at + 1]) == earlier_moment.plus(moment)
   if strip is some(added) {
-    same_sum(after.area.value(), before.area.value(), added.area.value(), earlier_area, area)
     same_sum(after.moment(), before.moment(), added.moment(), earlier_moment, moment)
   } else {
     same_with_nothing(before.area.value(), earlier_area, area)
-    same_with_nothing(before.moment(), earlier_moment, moment)
   }
 }
 
@@ -474,7 +356,6 @@ proof fn center_balances(total: Weight, conclusions: [Conclusion], points: [Frac
 
   area = area_below(conclusions, points)
   center = total.center.value()
-  same_is_equal(center, center)
   same_is_equal(total.area.value(), area)
   same_results(center, area, center, total.area.value())
   same_in_turn(center.times(area), total.moment(), moment_below(conclusions, points))

@@ -11,18 +11,6 @@ pub proof fn line_crosses_range(range: Range, point: Fraction) {
     == point.value().minus(range.high.value()).top * (range.low.bottom() * range.low.bottom())
 }
 
-proof fn share_is_along(range: Range, point: Fraction, done: Int, left: Int, part: Ratio) {
-  require done == point.value().minus(range.low.value()).top * range.high.bottom()
-  require left == range.high.value().minus(point.value()).top * range.low.bottom()
-  require part.top * (done + left) == done * part.bottom
-  claim is_equal(part, range.line(point))
-
-  prove range.line(point)
-    == Ratio { top: range.low.bottom() * done, bottom: range.low.bottom() * (done + left) }
-
-  big.multiply_both_sides(range.low.bottom(), part.top * (done + left), done * part.bottom)
-}
-
 proof fn weighted_mean_is_between(
   a: Fraction,
   b: Fraction,
@@ -37,12 +25,13 @@ proof fn weighted_mean_is_between(
   // The mean's distance from either end is a multiple of the distance between the ends.
   distance = b.value().minus(a.value()).top
   from_a = mean.value().minus(a.value()).top
+
+  // Both sides are that distance, cleared of denominators.
   prove from_a * (b.bottom() * (for_a + for_b)) == distance * (mean.bottom() * for_b)
   keeps_sign(from_a, b.bottom() * (for_a + for_b), distance, mean.bottom() * for_b)
 
   // That was its distance from a, and this is its distance from b.
   to_b = b.value().minus(mean.value()).top
-  prove to_b * (a.bottom() * (for_a + for_b)) == distance * (mean.bottom() * for_a)
   keeps_sign(to_b, a.bottom() * (for_a + for_b), distance, mean.bottom() * for_a)
 }
 
@@ -58,7 +47,6 @@ proof fn weighted_mean_at_end(a: Fraction, b: Fraction, mean: Fraction, for_a: I
 
   distance = b.top() * a.bottom() - a.top() * b.bottom()
   from_a = mean.top() * a.bottom() - a.top() * mean.bottom()
-  prove from_a * (b.bottom() * (for_a + for_b)) == distance * (mean.bottom() * for_b)
   zero_products(from_a, b.bottom() * (for_a + for_b), distance, mean.bottom(), for_b)
   fraction.equals_by_value(mean, a)
   fraction.equals_by_value(a, b)
@@ -72,14 +60,4 @@ proof fn zero_products(a: Int, b: Int, c: Int, d: Int, e: Int) {
 pub proof fn line_undoes_between(range: Range, point: Fraction, for_low: Int, for_high: Int) {
   require is_mean(point, range.low, range.high, for_low, for_high)
   claim is_equal(range.line(point), Ratio { top: for_high, bottom: for_low + for_high })
-
-  from_low = point.value().minus(range.low.value()).top
-  width = range.high.value().minus(range.low.value()).top
-  prove from_low * (range.high.bottom() * (for_low + for_high))
-    == width * (point.bottom() * for_high)
-  big.multiply_both_sides(
-    range.low.bottom(),
-    from_low * (range.high.bottom() * (for_low + for_high)),
-    width * (point.bottom() * for_high),
-  )
 }

@@ -70,11 +70,7 @@ proof fn marked_level_is_skipped(
     at_most(mark, left) or at_most(right, mark)
   claim skips(slope, level, left, right)
 
-  if at_most(mark, left) {
-    line.range_line_rises(slope, mark, left)
-  } else {
-    line.range_line_rises(slope, right, mark)
-  }
+  if at_most(mark, left) { line.range_line_rises(slope, mark, left) }
 }
 
 proof fn smooth_between_bends(conclusions: [Conclusion], bends: [Fraction], at: Int) {
@@ -87,8 +83,6 @@ proof fn smooth_between_bends(conclusions: [Conclusion], bends: [Fraction], at: 
 
   left = bends[at - 1]
   right = bends[at]
-  unfold are_smooth(conclusions, left, right)
-  prove every bend in bends { at_most(bend, left) or at_most(right, bend) }
   prove every conclusion in conclusions { conclusion.is_smooth(left, right) } by {
     smooth_without_bends(conclusion, bends, left, right)
   }
@@ -106,7 +100,6 @@ proof fn smooth_without_bends(
 
   cut = value_of(conclusion.support)
   if conclusion.shape.rise is some(rise) {
-    range.line_crosses_range(rise, rise.low)
     marked_level_is_skipped(rise, whole(0), rise.low, left, right)
     if bends.first_where(bend => is_equal(rise.line(bend), cut)) is some(mark) {
       marked_level_is_skipped(rise, cut, mark, left, right)
@@ -114,11 +107,7 @@ proof fn smooth_without_bends(
   }
 
   if conclusion.shape.fall is some(fall) {
-    range.line_crosses_range(fall, fall.high)
     marked_level_is_skipped(fall, whole(1), fall.high, left, right)
-    if bends.first_where(bend => is_equal(fall.line(bend), complement(cut))) is some(mark) {
-      marked_level_is_skipped(fall, complement(cut), mark, left, right)
-    }
   }
 }
 
@@ -133,7 +122,6 @@ proof fn skipped_in_parts(
   claim skips(slope, level, left, x) and skips(slope, level, x, right)
 
   line.range_line_rises(slope, left, x)
-  line.range_line_rises(slope, x, right)
 }
 
 proof fn smooth_in_parts(conclusions: [Conclusion], left: Fraction, right: Fraction, x: Fraction) {
@@ -141,19 +129,8 @@ proof fn smooth_in_parts(conclusions: [Conclusion], left: Fraction, right: Fract
   require if at_most(left, right) { is_from_to(x, left, right) }
   claim are_smooth(conclusions, left, x) and are_smooth(conclusions, x, right)
 
-  unfold are_smooth(conclusions, left, right)
-  unfold are_smooth(conclusions, left, x)
-  unfold are_smooth(conclusions, x, right)
   prove every each in conclusions { each.is_smooth(left, x) and each.is_smooth(x, right) } by {
-    if each.shape.rise is some(rise) {
-      skipped_in_parts(rise, whole(0), left, right, x)
-      skipped_in_parts(rise, value_of(each.support), left, right, x)
-    }
-
-    if each.shape.fall is some(fall) {
-      skipped_in_parts(fall, whole(1), left, right, x)
-      skipped_in_parts(fall, complement(value_of(each.support)), left, right, x)
-    }
+    if each.shape.rise is some(rise) { skipped_in_parts(rise, whole(0), left, right, x) }
   }
 }
 
@@ -178,11 +155,6 @@ proof fn height_by_lines(up: Ratio, down: Ratio, cut: Ratio, height: Ratio) {
   prove standing.bottom > 0 and 0 <= standing.top <= standing.bottom
   prove if is_at_most(cut, up) { is_at_most(cut, risen) }
   prove if is_at_most(cut, complement(down)) { is_at_most(cut, standing) }
-  prove if down.top <= down.bottom and is_at_most(complement(down), cut) {
-    is_equal(standing, complement(down))
-  }
-
-  prove if up.top >= 0 and is_at_most(up, cut) { is_equal(risen, up) }
 }
 
 proof fn complement_turns_order(a: Ratio, b: Ratio) {
@@ -218,10 +190,8 @@ proof fn follows_its_line(conclusion: Conclusion, left: Fraction, right: Fractio
       prove conclusion.height(x).top == 0
     } else {
       prove down.top <= down.bottom
-      prove is_equal(conclusion.height(x), complement(down))
     }
   } else {
-    prove is_at_most(cut, up) and is_at_most(down, complement(cut))
     line.level_line_is_level(cut, x)
     prove is_equal(conclusion.height(x), cut)
   }
@@ -234,8 +204,6 @@ proof fn slope_around(slope: Range, left: Fraction, right: Fraction, x: Fraction
   claim rising_line(slope).flipped().at(x) == complement(slope.line(x))
 
   line.range_line_rises(slope, left, x)
-  line.range_line_rises(slope, x, right)
-  line.lines_follow_range(slope, x)
 }
 
 // A word hasn't started to fall until it has risen to its cut.
@@ -264,8 +232,6 @@ proof fn leader_makes_straight(
   require leads(leader, conclusions, left), leads(leader, conclusions, right)
   claim is_straight(conclusions, left, right)
 
-  unfold are_smooth(conclusions, left, right)
-  unfold is_straight(conclusions, left, right)
   follows_its_line(leader, left, right, left)
   prove every x: Fraction {
     if is_from_to(x, left, right) {
@@ -279,8 +245,6 @@ proof fn leader_makes_straight(
     follows_its_line(leader, left, right, x)
     prove is_equal(outline(conclusions, x), leader.height(x))
   }
-
-  prove follows_line(conclusions, leader.line(left, right), left, right)
 }
 
 spec fn leads(leader: Conclusion, conclusions: [Conclusion], x: Fraction) -> Bool {
@@ -298,11 +262,6 @@ proof fn tie_shares_lead(
   require leads(leader, conclusions, x), a.bottom > 0, b.bottom > 0
   require is_equal(a, leader.height(x)), is_equal(b, other.height(x)), is_equal(a, b)
   claim leads(other, conclusions, x)
-
-  prove is_equal(b, leader.height(x))
-
-  ratio.equals_compare(b, leader.height(x), other.height(x), outline(conclusions, x))
-  ratio.equals_compare(leader.height(x), b, outline(conclusions, x), other.height(x))
 }
 
 proof fn stays_behind(

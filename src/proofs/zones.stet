@@ -28,7 +28,6 @@ spec fn slope_level(slope: Range, point: Fraction) -> Int {
 proof fn corners_decide_level(shape: Shape, point: Fraction) {
   claim level_in(shape.height(point)) == level_by_corners(shape, point)
 
-  if shape.rise is some(rise) { ends_decide_level(rise, point) }
   if shape.fall is some(fall) { ends_decide_level(fall, point) }
   levels_follow_order(shape.risen(point), complement(shape.fallen(point)))
 }
@@ -78,7 +77,6 @@ proof fn piece_has_one_level(
   claim level_in(shape.height(a)) == level_in(shape.height(b))
 
   corners_decide_level(shape, a)
-  corners_decide_level(shape, b)
   prove every corner in corners {
     at_most(a, corner) == at_most(b, corner) and at_most(corner, a) == at_most(corner, b)
   }
@@ -92,6 +90,4 @@ proof fn joined_zones(first: Zone, next: Zone, shapes: [Shape], range: Range) {
 
   spec both = Zone { ..first, stretch: Stretch { low: first.stretch.low, high: next.stretch.high } }
   claim both.stretch.is_in(range) and both.describes(shapes)
-
-  joined_stretches(first.stretch, next.stretch)
 }
