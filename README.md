@@ -32,7 +32,7 @@ Every input needs a reading within its range. An output that no rule applies to 
       sample                                    stands for
       batch=1700 surface=22.5 temperature=22.5  batch >= 1400, 20 <= surface <= 25, temperature <= 35
 
-You can pass a sample straight to `advise`. Samples are taken at and between the corners of the words, so even a gap of a single point is found. The time can multiply with each input that an output depends on: 12 inputs and 150 random rules took a second.
+You can pass a sample straight to `advise`, after `--` if an input's name begins with a dash. Samples are taken at and between the corners of the words, so even a gap of a single point is found. The time can multiply with each input that an output depends on: 12 inputs and 150 random rules took a second.
 
 | Exit code | Meaning |
 |-|-|

@@ -123,6 +123,22 @@ test "gaps finds even a single point, and treats each output apart" with scenari
   })
 }
 
+test "a sample that begins with a dash is passed after --" with scenarios {
+  rules = """
+    input -x from 0 to 9
+      high: rises from 2 to 8
+    output y from 0 to 1
+      more: rises from 0 to 1
+    rule r: if -x is high then y is more
+    """
+  with_tool(() => {
+    write_file("dash.rules", rules)
+    expect squeezed(run_command("gaps dash.rules").stdout).last() == "-x=1 -x <= 2"
+    expect run_command("advise dash.rules -x=1").exit_code == 2
+    expect run_command("advise dash.rules -- -x=1").exit_code == 1
+  })
+}
+
 test "a mistake is refused, and nothing else is printed" with scenarios {
   with_tool(() => {
     expect run_command("advise none.rules") == refused("none.rules: no such file or folder")
