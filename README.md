@@ -67,16 +67,24 @@ You can pass a sample straight to `advise`, after `--` if an input's name begins
 
 ## What's proved and what's tested
 
-**Proved:**
-- Every degree of truth is from zero to one, and adding, subtracting, multiplying and comparing fractions is exact.
-- A condition's strength follows the meanings above, and each concluded word is as true as its strongest rule. Putting the rules in another order changes no degree and no strength. This starts from rules that have been read, and readings that have been turned into degrees.
-- An exact setting lies within its declared range.
-- An output whose words are all false gets no setting.
+The proofs start from a rule file that has been read, and from readings that have been matched to their inputs. They're about runs that finish, and they rely on the claims of Stet's own libraries.
 
-**Checked on every run,** which stops rather than give a wrong answer: that each word is settled before a rule uses it, that reducing a fraction loses nothing, and that an output with a true or partly true word has an area to balance.
+**Proved:**
+- **Numbers are exact.** That covers reading a decimal, adding, subtracting, multiplying and comparing, and rounding a setting. Fractions are in lowest terms, so equal values are always equal. Every degree of truth is from zero to one.
+- **Degrees follow the file.** An input's word is as true as its slopes say at the reading. A condition's strength follows the meanings above. Every other word is as true as the strongest rule that concludes it, and false if there's none.
+- **Rule order changes no degree, strength or setting,** and nor does repeating a rule. The proof takes the declarations to be the same, and in the same order.
+- **An output gets a setting just when a rule about it applies,** however weakly. Otherwise its row says that no rule applies.
+- **A setting is exactly the balance point** of its output's words, each cut off at its degree, with their overlap counted once. The proof takes the formulas for a trapezoid's area and moment as given.
+- **A setting lies within its declared range,** both exactly and as the rounded number in its row, which is within 0.005 of the exact one.
+- **The gaps are right.** Readings within their ranges are in one of an output's gaps if `advise` would give it no setting, and otherwise in none. Each gap's sample is inside that gap, and within the ranges.
+- **Some mistakes never get through:** a reading or a slope outside its range, a word that falls before it has risen, and a rule that concludes an input.
+
+**Checked on every run,** which stops rather than give a wrong answer: that each word is settled before a rule uses it, that sorted corners are in order, that an output with a true or partly true word has an area to balance, and that the gap search has an answer once every input is chosen.
 
 **Only tested:**
-- Reading rules and readings, refusing mistakes, and the degree that a reading gives a word.
-- That the setting is the balance point, by worked examples and against a plain model.
-- That the rounded setting stays in range too, and that shuffling the rules changes nothing that's printed.
-- That `gaps` lists all the uncovered conditions and no others, against the same model.
+- That the rules, shapes and readings are the ones that you wrote, that valid ones are accepted, and that other mistakes are refused.
+- The rest of what's printed, and the exit codes. That includes the "exactly" fraction, the strengths and their order, the text of a gap's sample and limits, and that shuffling the rules changes none of it.
+- That gaps don't overlap.
+- That a run finishes, and passes the checks above.
+
+Drawn rule files go through both commands, and what they print is compared with a plain model in exact fractions, which shares no code with the program. The files have one to five inputs, chained rules, and corners that may be negative or have 15 decimal places.
