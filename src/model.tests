@@ -125,7 +125,7 @@ pub fn Model.word_text(self, word: Int) -> Text {
   "{@scales[@words[word].scale].name} is word {word}"
 }
 
-fn Model.premise_text(self, premise: Premise) -> Text {
+pub fn Model.premise_text(self, premise: Premise) -> Text {
   match premise {
     :word(word) => @word_text(word)
     :negated(:word(word)) if word % 2 == 0 => @word_text(word).replace(" is ", " is not ")
