@@ -153,6 +153,14 @@ pub fn Coverage.answer(self) -> Bool? {
   if @goal is :known(answer) { answer } else { none }
 }
 
+// The words that the answer still depends on.
+pub fn Coverage.words(self) -> Set<Size> {
+  var facts = Set<Fact>()
+  @goal.add_facts(edit facts)
+  for definition in @definitions { definition.formula.add_facts(edit facts) }
+  Set.of(facts.map(fact => fact.word))
+}
+
 // Returns what's left to ask once these words of the inputs have these levels.
 pub fn Coverage.given(self, words: [Size], chosen: [Level]) -> Coverage {
   proved require words.size == chosen.size

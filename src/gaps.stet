@@ -1,31 +1,24 @@
 // Finds the conditions in which no rule applies to an output.
 //
-// It tries a sample from each zone of each input, in every combination. It skips the combinations
-// that are left as soon as the inputs that it has chosen settle the answer.
+// It takes the inputs in turn, and splits each one into zones. It stops as soon as the zones that
+// it has chosen settle the answer, and searches just once below neighbors that leave the same
+// question.
 part proofs/gaps
 
 import ./advice { are_in_range, follows_book, some_rule_applies }
+import ./coverage { Coverage, has_levels, levels_of }
 import ./degree { Degree, value_of }
 import ./fraction { Fraction }
-import ./inference { Chain, Condition, Link, is_in_order, mentions, truth }
 import ./range { Range, is_within }
 import ./rulebook { Rulebook }
 import ./vocabulary { Variable, is_well_declared }
-import ./zones { Level, Stretch, Zone, is_tiling, level_in, zones_of }
+import ./zones { Stretch, Zone, is_tiling, level_in, zones_of }
 
 // A stretch of each input, in the order of their declarations.
 pub type Gap = List<Stretch>
 
-// The least and the most that a word's Level may be, as positions in `Level.all`.
-data Bounds { least: Int, most: Int }
-
-const fully = Int(Level.fully)
-const unknown = Bounds { least: 0, most: fully }
-
 // An input, with only the words that matter to the output. A zone has a level for each of them.
 data Axis { whole: Stretch, words: List<Size>, zones: List<Zone> }
-
-data Search { axes: List<Axis>, links: List<Link>, targets: List<Size> }
 
 // The gaps hold all the readings that give `output` no setting. That they don't overlap is only
 // tested.
@@ -42,21 +35,11 @@ pub fn find(book: Rulebook, output: Variable) -> List<Gap> {
     }
   }
 
-  targets = output.shapes.keys()
-  var needed = Set.of(targets)
-  links = links_behind(book.chain, edit needed)
+  question = Coverage(book, output)
+  needed = question.words()
   axes = book.vocabulary.inputs.map(input => axis_of(input, needed))
-  var given = List.filled(book.vocabulary.words.size, Bounds { least: 0, most: 0 })
-  for at, axis in axes {
-    invariant is_start(given, axes[..at], book.vocabulary.words.size)
-
-    axis.forget(edit given)
-  }
-
-  search = Search { axes, links, targets }
-  spec start = given
-  gaps = search.gaps_from(0, edit given)
-  prove search.is_for(book, output, needed)
+  gaps = gaps_from(axes, 0, question)
+  prove every at, input in book.vocabulary.inputs { axes[at].is_for(input) }
   prove every readings: List<Fraction> {
     every degrees: List<Degree> {
       if are_in_range(readings, book.vocabulary.inputs) and follows_book(degrees, book, readings) {
@@ -64,9 +47,12 @@ pub fn find(book: Rulebook, output: Variable) -> List<Gap> {
       }
     }
   } by {
-    situation = situation_of(readings, degrees)
-    search_sees_situation(search, book, output, needed, start, readings, degrees)
-    prove is_listed(situation.readings[0..], gaps) == search.is_uncovered(situation)
+    situation = Situation { readings, levels: levels_of(degrees) }
+    prove every at, axis in axes { axis.sees(readings[at], situation) } by {
+      axis_sees_reading(axis, at, book.vocabulary.inputs, readings, degrees)
+    }
+
+    prove is_listed(situation.readings[0..], gaps) == not question.holds(situation.levels)
   }
 
   gaps
@@ -81,94 +67,57 @@ pub fn sample_of(gap: Gap) -> List<Fraction> {
   gap.map(stretch => stretch.sample())
 }
 
-// Returns the links that the needed words depend on, in order, and adds the words that those read.
-fn links_behind(chain: Chain, edit needed: Set<Size>) -> List<Link> {
-  claim needed.has_all(old needed), is_in_order(result), are_behind(result, chain.links, needed)
-
-  var links = List<Link>()
-  for at, link in reverse chain.links {
-    invariant needed.has_all(old needed), are_behind(links, chain.links[at..], needed)
-
-    if not needed.has(link.conclusion) { continue }
-    needed.extend(link.condition.words())
-    links.push(link)
-  }
-
-  links.reverse()
-  links
-}
-
 fn axis_of(input: Variable, needed: Set<Size>) -> Axis {
   proved require every _, shape in input.shapes { shape.fits(input.range) }
-  claim result.is_for(input, needed)
+  claim result.is_for(input)
 
   words = input.shapes.keys().filter(word => needed.has(word))
   zones = zones_of(input.range, words.map(word => input.shapes[word]))
   Axis { whole: Stretch.whole(input.range), words, zones }
 }
 
-fn Axis.choose(self, zone: Zone, edit given: [Bounds]) {
-  proved require zone.levels.size == @words.size
-  claim every word in 0..given.size {
-    if @words.has(word) {
-      @is_chosen(word, given[word], zone)
-    } else {
-      given[word] == (old given)[word]
-    }
+// Returns the gaps in the axes from `first` on. `question` is what the earlier ones have left open.
+fn gaps_from(axes: [Axis], first: Size, question: Coverage) -> List<Gap> {
+  proved require are_valid(axes), first <= axes.size
+  claim are_gaps(result, axes, first, question)
+
+  if question.answer() is some(is_covered) {
+    return if is_covered { [] } else { [axes[first..].map(axis => axis.whole)] }
   }
-
-  for at, level in zone.levels {
-    given[@words[at]] = Bounds { least: Int(level), most: Int(level) }
-  }
-}
-
-fn Axis.forget(self, edit given: [Bounds]) {
-  claim every word in 0..given.size {
-    given[word] == if @words.has(word) { unknown } else { (old given)[word] }
-  }
-
-  for word in @words { given[word] = unknown }
-}
-
-// Returns the gaps in the axes from `first` on, for the zones that are chosen on the earlier ones.
-fn Search.gaps_from(self, first: Size, edit given: [Bounds]) -> List<Gap> {
-  proved require @is_valid(), first <= @axes.size
-  claim every word in 0..given.size { given[word] == (old given)[word] or given[word] == unknown }
-  claim @are_gaps(result, first, old given)
-
-  support = @support(given)
-  if support.least > 0 { return [] }
-  if support.most == 0 { return [@axes[first..].map(axis => axis.whole)] }
 
   // Neighboring zones are joined if they have the same gaps in the later axes.
-  axis = @axes.get(first) else panic("the bounds meet once every input is chosen")
-  var runs = List<(Stretch, List<Gap>)>()
+  axis = axes.get(first) else panic("the question is answered once every input is chosen")
+  var runs = List<(Stretch, List<Gap>)>(), previous: Coverage? = none
   for at, zone in axis.zones {
-    invariant every word in 0..given.size {
-      axis.words.has(word) or given[word] == (old given)[word] or given[word] == unknown
+    // The runs have the right gaps for every reading in the zones so far.
+    invariant are_runs(runs, axes, first, at, question)
+    invariant if previous is some(asked) {
+      runs.last() is some(run) and are_gaps(run.1, axes, first + 1, asked)
     }
 
-    // The runs have the right gaps for every reading in the zones so far.
-    invariant @are_runs(runs, first, at, old given)
-
-    axis.choose(zone, edit given)
-    spec chosen = given
-    rest = @gaps_from(first + 1, edit given)
-    proof zone_is_answered(self, first, at, rest, old given, chosen)
-    spec before = runs
-    if edit runs.last() is some(run) and run.1 == rest {
-      run.0.high = zone.stretch.high
-      proof longer_run(self, first, at, before, runs, old given)
+    remaining = question.given(axis.words, zone.levels)
+    rest = if previous == remaining {
+      runs[runs.size - 1].1
     } else {
-      proof one_more_run(self, first, at, before, rest, old given)
+      gaps_from(axes, first + 1, remaining)
+    }
+
+    proof zone_is_answered(axes, first, at, rest, question, remaining)
+    spec before = runs
+    if runs.last()?.1 == rest {
+      runs[runs.size - 1].0.high = zone.stretch.high
+      proof longer_run(axes, first, at, before, runs, question)
+    } else {
+      proof one_more_run(axes, first, at, before, rest, question)
       runs.push((zone.stretch, rest))
     }
+
+    previous = remaining
   }
 
-  axis.forget(edit given)
   spec finished = runs
   gaps = spread(runs)
-  proof runs_give_gaps(self, first, finished, gaps, old given)
+  proof runs_give_gaps(axes, first, finished, gaps, question)
   gaps
 }
 
@@ -191,60 +140,6 @@ fn spread(take runs: List<(Stretch, List<Gap>)>) -> List<Gap> {
   }
 
   gaps
-}
-
-// Follows the chain as `Chain.infer` does, and returns the bounds of the output's truest word.
-fn Search.support(self, given: [Bounds]) -> Bounds {
-  proved require is_in_order(@links)
-  claim every situation: Situation {
-    if @allows(given, situation) {
-      (result.least <= 0 or not @is_uncovered(situation))
-        and (result.most > 0 or @is_uncovered(situation))
-    }
-  }
-
-  var words = copy given
-  for at, link in @links {
-    invariant every situation: Situation {
-      if @allows(given, situation) { @brackets(words, at, situation) }
-    }
-
-    words[link.conclusion] = words[link.conclusion].either(bounds_of(link.condition, words))
-  }
-
-  var support = Bounds { least: 0, most: 0 }
-  for at, word in @targets {
-    invariant every target in @targets[..at] {
-      target < words.size and words[target].most <= support.most
-    }
-
-    support = support.either(words[word])
-  }
-
-  support
-}
-
-fn bounds_of(condition: Condition, words: [Bounds]) -> Bounds {
-  claim every situation: Situation {
-    if bound_words_of(condition, words, situation) { result.has(situation.level(condition)) }
-  }
-
-  match condition {
-    :word(word) => words[word]
-    :negated(inner) => bounds_of(inner, words).negated()
-    :both(left, right) => bounds_of(left, words).both(bounds_of(right, words))
-    :either(left, right) => bounds_of(left, words).either(bounds_of(right, words))
-  }
-}
-
-fn Bounds.negated(self) -> Bounds { Bounds { least: fully - @most, most: fully - @least } }
-
-fn Bounds.both(self, other: Bounds) -> Bounds {
-  Bounds { least: min(@least, other.least), most: min(@most, other.most) }
-}
-
-fn Bounds.either(self, other: Bounds) -> Bounds {
-  Bounds { least: max(@least, other.least), most: max(@most, other.most) }
 }
 
 // The rest is for claims.
