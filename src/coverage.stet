@@ -144,6 +144,13 @@ fn pair(take left: Formula, take right: Formula, needs_both: Bool) -> Formula {
   if needs_both { :both(left, right) } else { :either(left, right) }
 }
 
+// The question where some rule always applies.
+pub fn Coverage.complete() -> Coverage {
+  claim every levels: List<Int> { result.holds(levels) }
+
+  Coverage { definitions: [], goal: :known(true) }
+}
+
 // Whether some rule applies, or none if that's still open.
 pub fn Coverage.answer(self) -> Bool? {
   claim every levels: List<Int> {
@@ -153,12 +160,54 @@ pub fn Coverage.answer(self) -> Bool? {
   if @goal is :known(answer) { answer } else { none }
 }
 
-// The words that the answer still depends on.
-pub fn Coverage.words(self) -> Set<Size> {
-  var facts = Set<Fact>()
-  @goal.add_facts(edit facts)
-  for definition in @definitions { definition.formula.add_facts(edit facts) }
-  Set.of(facts.map(fact => fact.word))
+// Adds each word that the answer depends on, with a guess at how likely it is to settle it.
+pub fn Coverage.add_influence(self, edit influence: Map<Size, F64>) {
+  var weights = Map<Fact, F64>()
+  @goal.weigh(1.0, edit weights)
+  for definition in reverse @definitions {
+    if weights.swap_remove(definition.fact) is some(weight) {
+      // Without the cap, a long chain could double its way to infinity.
+      definition.formula.weigh(min(weight, 1.0), edit weights)
+    }
+  }
+
+  for fact, weight in weights { influence.get_or_insert(fact.word, 0.0) += weight }
+}
+
+// A fact counts a quarter as much for each other fact that has to be true along with it.
+fn Formula.weigh(self, weight: F64, edit weights: Map<Fact, F64>) {
+  match self {
+    :known(_) => {}
+    :fact(fact) => weights.get_or_insert(fact, 0.0) += weight
+    :both(left, right) => {
+      left.weigh(weight * right.chance(), edit weights)
+      right.weigh(weight * left.chance(), edit weights)
+    }
+    :either(left, right) => {
+      left.weigh(weight, edit weights)
+      right.weigh(weight, edit weights)
+    }
+  }
+}
+
+fn Formula.chance(self) -> F64 {
+  match self {
+    :known(_) | :fact(_) => 0.25
+    :both(left, right) => left.chance() * right.chance()
+    :either(left, right) => max(left.chance(), right.chance())
+  }
+}
+
+// How many parts its formulas have, as a measure of its memory.
+pub fn Coverage.size(self) -> Int {
+  @goal.size() + @definitions.sum(definition => definition.formula.size())
+}
+
+fn Formula.size(self) -> Int {
+  match self {
+    :known(_) | :fact(_) => 1
+    :both(left, right) | :either(left, right) => 1 + left.size() + right.size()
+  }
 }
 
 // Returns what's left to ask once these words of the inputs have these levels.

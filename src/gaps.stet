@@ -1,8 +1,7 @@
 // Finds the conditions in which no rule applies to an output.
 //
-// It takes the inputs in turn, and splits each one into zones. It stops as soon as the zones that
-// it has chosen settle the answer, and searches just once below neighbors that leave the same
-// question.
+// It takes the inputs in turn, and splits each one into zones. Before it looks below a zone, it
+// makes sure that there are gaps there, and that they differ from those below the zone before.
 part proofs/gaps
 
 import ./advice { are_in_range, follows_book, some_rule_applies }
@@ -20,6 +19,12 @@ pub type Gap = List<Stretch>
 // An input, with only the words that matter to the output. A zone has a level for each of them.
 data Axis { whole: Stretch, words: List<Size>, zones: List<Zone> }
 
+// Whether pairs of questions were found to be alike, and the total size of those questions.
+data Verdicts { of_pairs: Map<(Coverage, Coverage), Bool> = Map(), size: Int = 0 }
+
+// Verdicts only save time, so they're forgotten at this size, which is about 70 MB.
+const max_verdicts_size = 2_000_000
+
 // The gaps hold all the readings that give `output` no setting. That they don't overlap is only
 // tested.
 pub fn find(book: Rulebook, output: Variable) -> List<Gap> {
@@ -36,9 +41,10 @@ pub fn find(book: Rulebook, output: Variable) -> List<Gap> {
   }
 
   question = Coverage(book, output)
-  needed = question.words()
+  var needed = Map<Size, F64>(), verdicts = Verdicts {}
+  question.add_influence(edit needed)
   axes = book.vocabulary.inputs.map(input => axis_of(input, needed))
-  gaps = gaps_from(axes, 0, question)
+  gaps = gaps_from(axes, 0, question, edit verdicts)
   prove every at, input in book.vocabulary.inputs { axes[at].is_for(input) }
   prove every readings: List<Fraction> {
     every degrees: List<Degree> {
@@ -67,7 +73,7 @@ pub fn sample_of(gap: Gap) -> List<Fraction> {
   gap.map(stretch => stretch.sample())
 }
 
-fn axis_of(input: Variable, needed: Set<Size>) -> Axis {
+fn axis_of(input: Variable, needed: Map<Size, F64>) -> Axis {
   proved require every _, shape in input.shapes { shape.fits(input.range) }
   claim result.is_for(input)
 
@@ -77,48 +83,92 @@ fn axis_of(input: Variable, needed: Set<Size>) -> Axis {
 }
 
 // Returns the gaps in the axes from `first` on. `question` is what the earlier ones have left open.
-fn gaps_from(axes: [Axis], first: Size, question: Coverage) -> List<Gap> {
-  proved require are_valid(axes), first <= axes.size
-  claim are_gaps(result, axes, first, question)
+fn gaps_from(axes: [Axis], first: Size, question: Coverage, edit verdicts: Verdicts) -> List<Gap> {
+  proved require are_valid(axes), first <= axes.size, verdicts.are_right(axes)
+  claim are_gaps(result, axes, first, question), verdicts.are_right(axes)
 
-  if question.answer() is some(is_covered) {
-    return if is_covered { [] } else { [axes[first..].map(axis => axis.whole)] }
-  }
+  if question.answer() == false { return [axes[first..].map(axis => axis.whole)] }
+  if are_alike(axes, question, Coverage.complete(), edit verdicts) { return [] }
 
   // Neighboring zones are joined if they have the same gaps in the later axes.
   axis = axes.get(first) else panic("the question is answered once every input is chosen")
   var runs = List<(Stretch, List<Gap>)>(), previous: Coverage? = none
   for at, zone in axis.zones {
     // The runs have the right gaps for every reading in the zones so far.
-    invariant are_runs(runs, axes, first, at, question)
+    invariant are_runs(runs, axes, first, at, question), verdicts.are_right(axes)
     invariant if previous is some(asked) {
       runs.last() is some(run) and are_gaps(run.1, axes, first + 1, asked)
     }
 
     remaining = question.given(axis.words, zone.levels)
-    rest = if previous == remaining {
-      runs[runs.size - 1].1
-    } else {
-      gaps_from(axes, first + 1, remaining)
-    }
-
-    proof zone_is_answered(axes, first, at, rest, question, remaining)
     spec before = runs
-    if runs.last()?.1 == rest {
+    if previous is some(asked) and are_alike(axes, asked, remaining, edit verdicts) {
+      proof zone_is_answered(axes, first, at, runs[runs.size - 1].1, question, remaining)
       runs[runs.size - 1].0.high = zone.stretch.high
       proof longer_run(axes, first, at, before, runs, question)
     } else {
+      rest = gaps_from(axes, first + 1, remaining, edit verdicts)
+      proof zone_is_answered(axes, first, at, rest, question, remaining)
       proof one_more_run(axes, first, at, before, rest, question)
       runs.push((zone.stretch, rest))
+      previous = remaining
     }
-
-    previous = remaining
   }
 
   spec finished = runs
   gaps = spread(runs)
   proof runs_give_gaps(axes, first, finished, gaps, question)
   gaps
+}
+
+// Whether two questions have the same answer for all readings. Unlike the list of gaps, this can
+// take the inputs in any order, so it starts with the one that's likeliest to settle it.
+fn are_alike(axes: [Axis], a: Coverage, b: Coverage, edit verdicts: Verdicts) -> Bool {
+  proved require are_valid(axes), verdicts.are_right(axes)
+  claim verdicts.are_right(axes), if result { always_agree(a, b, axes) }
+
+  if a == b { return true }
+  if a.answer() is not none and b.answer() is not none { return false }
+  pair = (copy a, copy b)
+  if verdicts.of_pairs.get(pair) is some(verdict) { return verdict }
+
+  chosen = most_influential(axes, a, b)
+  axis = axes[chosen]
+  var verdict = true
+  for at, zone in axis.zones {
+    invariant verdicts.are_right(axes), verdict
+    invariant every done in axis.zones[..at] { agree_in(done.stretch, chosen, a, b, axes) }
+
+    a_left = a.given(axis.words, zone.levels)
+    b_left = b.given(axis.words, zone.levels)
+    verdict = are_alike(axes, a_left, b_left, edit verdicts)
+    if not verdict { break }
+  }
+
+  proof if verdict { zones_give_agreement(chosen, a, b, axes) }
+  if verdicts.size > max_verdicts_size { verdicts = Verdicts {} }
+  verdicts.size += a.size() + b.size()
+  verdicts.of_pairs[pair] = verdict
+  verdict
+}
+
+// Returns the position of an axis that one of the questions depends on.
+fn most_influential(axes: [Axis], a: Coverage, b: Coverage) -> Size {
+  claim result < axes.size
+
+  var influence = Map<Size, F64>()
+  a.add_influence(edit influence)
+  b.add_influence(edit influence)
+
+  // A tiny weight rounds to zero, but still has to come before an axis that doesn't matter.
+  ranks = axes.map(
+    axis => (
+      axis.words.any(word => influence.has(word)),
+      axis.words.sum(word => influence.get(word) else 0.0),
+    )
+  )
+  if ranks.find_max_by(rank => rank) is some(best) and ranks[best].0 { return best }
+  panic("an open question depends on some input")
 }
 
 // Puts each run's stretch in front of each of its gaps.

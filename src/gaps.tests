@@ -107,3 +107,23 @@ test "special cases of other rules change no gap, and don't slow the search" (
   rng.shuffle(edit sections)
   expect quick_limits(sections) == expected
 }
+
+test "a very long condition or chain still has its inputs searched" {
+  long = "{"x is high and ".repeat(1200)}x is high"
+  var sections: List<Text> = [
+    stirring,
+    sensor("idle"),
+    sensor("x"),
+    sensor("spare"),
+    "state s0\n on",
+  ]
+  sections.push("rule r0: if {long} then s0 is on")
+  last = each(0, 1100)
+  for at in 1..=last {
+    sections.push(
+      "state s{at}\n on\nrule r{at}: if s{at - 1} is on or s{at - 1} is on then s{at} is on"
+    )
+  }
+
+  expect quick_limits(sections + [rule("act", "s{last} is on")]) == ["x <= 60"]
+}

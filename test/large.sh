@@ -39,3 +39,20 @@ awk 'BEGIN {
 "$PROGRAM" gaps wide.rules > out || [ $? = 1 ]
 [ "$(wc -l < out)" = 3 ]
 [ "$(grep -o '<= 2' out | wc -l)" = 40 ]
+
+# 30 sensors with 60 rules about pairs of them, and then a full table for two inputs declared last.
+awk 'function declare(name) {
+  print "input " name " from 0 to 9\n w0: falls from 1 to 3"
+  print " w1: rises from 1 to 3, falls from 6 to 8\n w2: rises from 6 to 8"
+}
+BEGIN {
+  print "output y from 0 to 1\n less: falls from 0 to 1\n more: rises from 0 to 1"
+  for (i = 0; i < 30; i++) declare("x" i)
+  declare("batch"); declare("surface")
+  for (i = 0; i < 60; i++)
+    printf "rule r%d: if x%d is w%d and x%d is w2 then y is less\n", i, i % 30, i % 2, (i * 7 + int(i / 30) + 1) % 30
+  for (i = 0; i < 9; i++)
+    printf "rule t%d: if batch is w%d and surface is w%d then y is more\n", i, i / 3, i % 3
+}' > table.rules
+"$PROGRAM" gaps table.rules > out
+expect_line 'Some rule applies to y in every condition.'

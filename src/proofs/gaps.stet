@@ -107,6 +107,27 @@ spec fn are_runs(
     }
 }
 
+spec fn always_agree(a: Coverage, b: Coverage, axes: [Axis]) -> Bool {
+  every situation: Situation {
+    if situation.is_on(axes) { a.holds(situation.levels) == b.holds(situation.levels) }
+  }
+}
+
+// The same, wherever the reading on the axis at `chosen` is in the stretch.
+spec fn agree_in(stretch: Stretch, chosen: Int, a: Coverage, b: Coverage, axes: [Axis]) -> Bool {
+  0 <= chosen < axes.size and every situation: Situation {
+    if situation.is_on(axes) and stretch.holds(situation.readings[chosen]) {
+      a.holds(situation.levels) == b.holds(situation.levels)
+    }
+  }
+}
+
+spec fn Verdicts.are_right(self, axes: [Axis]) -> Bool {
+  every pair, verdict in @of_pairs {
+    if verdict { always_agree(pair.0, pair.1, axes) }
+  }
+}
+
 spec fn comes_from(gap: [Stretch], runs: [(Stretch, List<Gap>)]) -> Bool {
   gap.size > 0 and any run in runs {
     gap[0] == run.0 and any tail in run.1 { tail == gap[1..] }
@@ -214,18 +235,31 @@ proof fn runs_give_gaps(
     if situation.is_on(axes) { situation.is_answered(gaps, first, question) }
   } by {
     readings = situation.readings[first..]
-    some_run_holds(runs, readings[0])
+    some_stretch_holds(runs.map(run => run.0), readings[0])
     spread_lists_the_same(gaps, runs, readings)
   }
 }
 
-proof fn some_run_holds(runs: [(Stretch, List<Gap>)], point: Fraction) {
-  require runs.size > 0, every at in 1..runs.size { runs[at - 1].0.meets(runs[at].0) }
-  require runs[0].0.starts_by(point), runs[runs.size - 1].0.reaches(point)
-  claim any run in runs { run.0.holds(point) }
-  decreases runs.size
+proof fn zones_give_agreement(chosen: Int, a: Coverage, b: Coverage, axes: [Axis]) {
+  require are_valid(axes), 0 <= chosen < axes.size
+  require every zone in axes[chosen].zones { agree_in(zone.stretch, chosen, a, b, axes) }
+  claim always_agree(a, b, axes)
 
-  if not runs[runs.size - 1].0.starts_by(point) { some_run_holds(runs[..runs.size - 1], point) }
+  prove every situation: Situation {
+    if situation.is_on(axes) { a.holds(situation.levels) == b.holds(situation.levels) }
+  } by {
+    some_stretch_holds(axes[chosen].zones.map(zone => zone.stretch), situation.readings[chosen])
+  }
+}
+
+proof fn some_stretch_holds(stretches: [Stretch], point: Fraction) {
+  require stretches.size > 0, zones.are_joined(stretches)
+  require stretches[0].starts_by(point), stretches[stretches.size - 1].reaches(point)
+  claim any stretch in stretches { stretch.holds(point) }
+  decreases stretches.size
+
+  last = stretches.size - 1
+  if not stretches[last].starts_by(point) { some_stretch_holds(stretches[..last], point) }
 }
 
 proof fn spread_lists_the_same(gaps: [Gap], runs: [(Stretch, List<Gap>)], readings: [Fraction]) {
