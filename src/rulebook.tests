@@ -38,6 +38,13 @@ test "a rule can span lines, conclude several words and come before its declarat
   expect book.chain.links.size == 2
 }
 
+test "a space that's pasted from a document is a space" {
+  space = each("\u{a0}", "\u{202f}", "\u{2009}", "\u{3000}")
+  source = "{declarations}\nrule r: if x is not fairly high then y is more"
+  expect parse(source.replace(" ", space)).rules == parse(source).rules
+  expect refusal("state risk\n high\n high{space}") == "12: `risk` already has the word `high`"
+}
+
 test "a wrong file is refused" {
   expect refusal_of_file("# nothing yet") == "0: no output is declared"
   expect refusal_of_file("\ninputs x")
