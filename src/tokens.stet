@@ -1,4 +1,5 @@
 // Splits a rule file into tokens, and reads them one at a time.
+import unicode
 import ./decimals
 import ./fraction { Fraction }
 
@@ -25,7 +26,7 @@ pub fn split_lines(source: Str) -> List<Tokens> {
     (code, _) = text.cut('#')
     var spaced = copy code
     for mark in punctuation { spaced = spaced.replace(mark, " {mark} ") }
-    items = spaced.words().map(word => Token { text: word, line })
+    items = unicode.words(spaced).map(word => Token { text: word, line })
     if not items.is_empty() { lines.push(Tokens { items }) }
   }
 
