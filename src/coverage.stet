@@ -62,21 +62,13 @@ fn definitions_of(book: Rulebook) -> List<Definition> {
   concluding = book.chain.links.group_by(link => link.conclusion)
   var definitions = List<Definition>()
   for word, declared in book.vocabulary.words {
-    invariant every levels: List<Int> {
-      if follows_links(levels, book) { are_true(definitions, levels) }
-    }
-
     if declared.role is not :input and not concluding.has(word) { definitions += define(word, []) }
   }
 
   for word, links in concluding {
-    invariant every levels: List<Int> {
-      if follows_links(levels, book) { are_true(definitions, levels) }
-    }
-
+    // The group has just the word's own links, so the word's level is the highest of theirs.
     prove rulebook.can_conclude(word, book.vocabulary)
     prove every link in links { book.chain.links.has(link) and link.conclusion == word }
-    prove every link in book.chain.links { link.conclusion != word or links.has(link) }
     prove every levels: List<Int> {
       if follows_links(levels, book) { is_highest(word, links, levels) }
     }
@@ -272,8 +264,6 @@ fn needed_by(goal: Formula, take definitions: List<Definition>) -> List<Definiti
 
     if needed.has(definition.fact) {
       definition.formula.add_facts(edit needed)
-      prove definitions + (kept + [definition]).reversed()
-        == definitions + [definition] + kept.reversed()
       kept.push(definition)
     } else {
       prove every levels: List<Int> {

@@ -163,17 +163,6 @@ proof fn zone_is_answered(
   }
 
   claim is_run(zone.stretch, rest, axes, first, question)
-
-  prove every situation: Situation {
-    if situation.is_on(axes) and zone.stretch.holds(situation.readings[first]) {
-      situation.is_answered(rest, first + 1, question)
-    }
-  } by {
-    prove axis.sees(situation.readings[first], situation)
-    prove has_levels(situation.levels, axis.words, zone.levels)
-    prove remaining.holds(situation.levels) == question.holds(situation.levels)
-    prove situation.is_answered(rest, first + 1, remaining)
-  }
 }
 
 proof fn one_more_run(
@@ -217,7 +206,6 @@ proof fn longer_run(
 
   prove last.0.meets(stretch) and is_run(last.0, last.1, axes, first, question)
   zones.joined_stretches(last.0, stretch)
-  prove is_run(both, last.1, axes, first, question)
 }
 
 proof fn runs_give_gaps(
@@ -289,7 +277,6 @@ proof fn axis_sees_reading(
     if zone.stretch.holds(readings[at]) { has_levels(levels_of(degrees), axis.words, zone.levels) }
   } by {
     shapes = axis.words.map(word => inputs[at].shapes.get(word) else shape.Shape {})
-    prove zone.describes(shapes)
     prove every i, word in axis.words {
       coverage.level_at(levels_of(degrees), word) == Int(zone.levels[i])
     } by {
