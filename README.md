@@ -32,7 +32,9 @@ Every input needs a reading within its range. An output that no rule applies to 
       sample                                    stands for
       batch=1700 surface=22.5 temperature=22.5  batch >= 1400, 20 <= surface <= 25, temperature <= 35
 
-You can pass a sample straight to `advise`, after `--` if an input's name begins with a dash. Samples are taken at and between the corners of the words, so even a gap of a single point is found. The time can multiply with each input that an output depends on: 12 inputs and 150 random rules took a second.
+You can pass a sample to `advise`. Put `--` before it if an input's name begins with a dash, and quote any name that has a character that your shell acts on, such as `>` or `'`. Samples are taken at and between the corners of the words, so even a gap of a single point is found.
+
+Dozens of inputs usually take under a second. But every gap is listed, and when many rules tie many inputs together, both the rows and the time can multiply with each input. With 12 inputs, 40 random rules gave over 100,000 rows in 3 seconds, and with 20 or more, a search may be too long to wait for.
 
 | Exit code | Meaning |
 |-|-|
@@ -61,7 +63,7 @@ You can pass a sample straight to `advise`, after `--` if an input's name begins
       if (batch is thin or batch is normal) and flow is not sluggish
       then stirring is unchanged
 
-- A rule's strength is the truth of its condition: `and` takes the weaker side, `or` the stronger, and `not` takes it from one. Mixing `and` with `or` needs parentheses.
+- A rule's strength is the truth of its condition: `and` takes the weaker side, `or` the stronger, and `not` takes it from one. A `not` covers only the test or the parentheses right after it. Mixing `and` with `or` needs parentheses.
 - A rule can conclude several things, joined by `and`. A state's or an output's word is as true as the strongest rule that concludes it, and other rules can test it, though not in a circle.
 - Each word of an output is cut off at its degree. The setting is the balance point of the area that those shapes cover together.
 
@@ -79,12 +81,12 @@ The proofs start from a rule file that has been read, and from readings that hav
 - **The gaps are right.** Readings within their ranges are in one of an output's gaps if `advise` would give it no setting, and otherwise in none. Each gap's sample is inside that gap, and within the ranges.
 - **Some mistakes never get through:** a reading or a slope outside its range, a word that falls before it has risen, and a rule that concludes an input.
 
-**Checked on every run,** which stops rather than give a wrong answer: that each word is settled before a rule uses it, that sorted corners are in order, that an output with a true or partly true word has an area to balance, and that the gap search has an answer once every input is chosen.
+**Checked on every run,** which stops rather than give a wrong answer: that each word is settled before a rule uses it, that sorted corners are in order, that an output with a true or partly true word has an area to balance, and that the gap search has an input left to try until it has its answer.
 
 **Only tested:**
 - That the rules, shapes and readings are the ones that you wrote, that valid ones are accepted, and that other mistakes are refused.
 - The rest of what's printed, and the exit codes. That includes the "exactly" fraction, the strengths and their order, the text of a gap's sample and limits, and that shuffling the rules changes none of it.
-- That gaps don't overlap.
+- That gaps don't overlap, and that neighbors with the same limits on later inputs share a row.
 - That a run finishes, and passes the checks above.
 
-Drawn rule files go through both commands, and what they print is compared with a plain model in exact fractions, which shares no code with the program. The files have one to five inputs, chained rules, and corners that may be negative or have 15 decimal places.
+Drawn rule files go through both commands, and what they print is compared with a plain model in exact fractions, which shares no code with the program. The files have one to five inputs, chained rules, and corners that may be negative or have 15 decimal places. Other drawn files have 24 or more inputs and few gaps, which have to be found within a time limit.
