@@ -1,12 +1,9 @@
 # Notes
 
 ## Open questions about the spec
-- **What does a chained rule receive?** It gets the degree that the earlier rules reached, and not a balance point. A word that no rule supports has degree 0, so `risk is not high` is fully true when nothing says that the risk is high. That holds even if no rule in the file could conclude it, so a forgotten rule can leave a setting in place, and no gap, with no warning. Such a file could be refused instead.
-- **Do rules that agree add up?** No. A conclusion is as true as its strongest rule, so writing the same advice twice changes nothing. What's shown as a rule's contribution is its own strength, even if a stronger rule says the same.
-- **Is "a little faster" a speed or a change of speed?** That's up to whoever declares the output. The program doesn't know the stirrer's present speed, so the range of a change bounds only the change.
-- **Should `gaps` stop after some rows or some time?** It doesn't. It lists every gap, and prints nothing until it has them all. Rules that tie 20 or more inputs together in many ways can take too long, or have more gaps than fit in memory. A limit would always answer, but would give up rule 6 below.
+- **Should a file be refused if it tests a word that no rule concludes?** Such a word has degree 0, so `risk is not high` is fully true, and a forgotten rule can leave a setting in place, and no gap, with no warning.
 - **Should a setting be printed more finely?** Its places come from its range alone, and trailing zeros don't count. So a dose of 0.002 in a range of `0.000 to 1.000` is printed as `0.00 (exactly 1/500)`. The places could follow the range as it's written, or the corners of the words.
-- **Should names be limited to plain characters?** They aren't. `a>b` is a name, though a shell takes it for a redirection if its sample is pasted without quotes. Two words that look the same are different if one has an invisible character or a separately typed accent, which goes unnoticed if both are declared.
+- **Should invisible characters be refused?** Two words that look the same are different if one has an invisible character, which goes unnoticed if both are declared.
 
 ## Rules that must always hold
 1. Every degree of truth is an exact fraction from zero to one.
@@ -22,11 +19,16 @@
 - A slope has some width, and lies within its variable's range. A word finishes rising before it starts to fall.
 - Any kind of space, such as a no-break one, counts as a plain space.
 - Names are case-sensitive. A variable's name, a rule's name and a unit have no spaces. A word may have spaces, but stays on one line. None of them can hold `:`, `,`, `(`, `)` or `#`, or use `if`, `then`, `is`, `and`, `or` or `not` as a part.
+- A name may hold a character that a shell acts on, as `a>b` does. A sample prints it without quotes.
 - A line that begins with `input`, `state`, `output` or `rule` always starts a new declaration or rule. These can come in any order, and indentation doesn't matter.
 - "Very", "barely" and "a little" have no built-in meaning. They're part of the word that an engineer defines.
 - A file needs an output, each variable needs a word, and no two variables, rules or words of one variable share a name. A rule can't conclude an input.
 - A rule file is UTF-8, with no control characters but tabs and line ends. Only one mistake is reported, and a mistake in a declaration comes before one in a rule, wherever they are.
 - Parentheses and `not` nest up to 999 deep, which keeps the stack from overflowing.
+- A chained rule gets the degree that the earlier rules reached, and not a balance point. A word whose rules don't apply has degree 0, so `is not` is then fully true.
+- Rules that agree don't add up: a conclusion is as true as its strongest rule. Each rule is still shown with its own strength.
+- An output's range bounds only that output, whether it stands for a speed or a change of speed. The program doesn't know the stirrer's present speed.
 - A setting is printed with two more decimal places than the finer end of its range needs, and a tie rounds to the even digit.
 - Rules are listed strongest first, and then by name. A bar rounds up, so it's empty only for a strength of 0.
 - Coverage is judged for each output alone. A rule that only concludes a state covers nothing.
+- `gaps` lists every gap, with no limit on rows or time, and prints nothing until it has them all.
