@@ -153,6 +153,60 @@ test "a mistake is refused, and nothing else is printed" with scenarios {
   })
 }
 
+test "both commands refuse a file whose rule was forgotten" with scenarios {
+  rules = paint_rules().lines().filter(line => not line.starts_with("rule skin:")).join("\n")
+  with_tool(() => {
+    write_file("paint.rules", rules)
+    expect run_command(
+      each("advise paint.rules batch=1500 surface=5 temperature=60", "gaps paint.rules")
+    ) == refused("paint.rules:33: no rule concludes `skinning is likely`")
+  })
+}
+
+// This takes up lines 1 to 8. No test has a rule about `risk is low`, which needs none.
+const tank = """
+  input batch in cP from 0 to 2000
+    thick: rises from 1000 to 1400
+  state risk
+    high
+    low
+  output stirring in rpm from -60 to 60
+    slower: rises from -40 to -20, falls from -20 to 0
+    faster: rises from 0 to 20, falls from 20 to 40
+  """
+
+test "a state's word can be tested only once a rule concludes it" with scenarios {
+  rules = "{tank}\nrule go: if risk is not high then stirring is faster\n"
+  expected = """
+    Settings
+      stirring  20.00 rpm (exactly 20)
+
+    Rule strengths
+      go    ████████░░  3/4  stirring is faster
+      spot  ███░░░░░░░  1/4  risk is high
+
+    Readings
+      batch  1100 cP  1/4 thick
+
+    """
+  with_tool(() => {
+    write_file("tank.rules", rules)
+    expect run_command("advise tank.rules batch=1200")
+      == refused("tank.rules:9: no rule concludes `risk is high`")
+    write_file("tank.rules", "{rules}rule spot: if batch is thick then risk is high\n")
+    expect run_command("advise tank.rules batch=1100") == CommandResult { stdout: expected }
+  })
+}
+
+test "an output's word needs a rule too, if it's tested" with scenarios {
+  rule = "rule go: if batch is thick or stirring is slower then stirring is faster"
+  with_tool(() => {
+    write_file("tank.rules", "{tank}\n{rule}")
+    expect run_command("gaps tank.rules")
+      == refused("tank.rules:9: no rule concludes `stirring is slower`")
+  })
+}
+
 test "lost output has its own exit code" with scenarios {
   with_tool(() => {
     process = start_command("advise paint.rules batch=1500 surface=2 temperature=45")
