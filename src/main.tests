@@ -3,7 +3,7 @@ import random
 import server/scenarios { CommandResult, run_command, start_command, write_file }
 import ./exact { Number }
 import ./helpers { paint_rules }
-import ./model { InputCount, Model, draw_model }
+import ./model { InputCount, Model, draw_draft, draw_model }
 import ./printout { PrintedGap, expected_advice, read_gaps, squeezed }
 
 fn with_tool(scene: fn()) {
@@ -229,6 +229,39 @@ test "advise prints what the model expects" (seed: u64, input_count: InputCount)
     expect squeezed(result.stdout) == expected_advice(model, readings)
     expect result.exit_code
       == Int(not model.of_kind(:output).all(output => model.is_covered(output, readings)))
+  })
+}
+
+fn first_forgotten(model: Model, source: Str) -> Text? {
+  for index, line in source.lines() {
+    rule = model.rules.first_where(each => line.starts_with("rule {each.name}:")) else continue
+    if model.forgotten_words(rule.premise).first() is some(word) {
+      return "{index + 1}: no rule concludes `{model.word_text(word)}`"
+    }
+  }
+
+  none
+}
+
+test "a file is refused just when it tests a word that no rule concludes, and the first is named" (
+  seed: u64,
+  input_count: InputCount,
+) with scenarios {
+  var rng = random.new(seed)
+  model = draw_draft(edit rng, input_count)
+  source = model.source(edit rng)
+  arguments = model.of_kind(:input)
+    .map(input => "{model.scales[input].name}={model.scales[input].low().decimal()}")
+  with_tool(() => {
+    write_file("drawn.rules", source)
+    for command in ["advise drawn.rules {arguments.join(" ")}", "gaps drawn.rules"] {
+      result = run_command(command)
+      if first_forgotten(model, source) is some(mistake) {
+        expect result == refused("drawn.rules:{mistake}")
+      } else {
+        expect result.stderr == "" and not result.stdout.is_empty()
+      }
+    }
   })
 }
 

@@ -65,7 +65,20 @@ fn draw_premise(edit rng: random.Rng, below: Int, depth: Int) -> Premise {
   if kind == 3 { :all_of(parts) } else { :any_of(parts) }
 }
 
+// Draws a valid file, by giving a draft each rule that it forgot.
 pub fn draw_model(edit rng: random.Rng, input_count: InputCount) -> Model {
+  var model = draw_draft(edit rng, input_count)
+  measured = model.words.count(term => model.scales[term.scale].kind is :input)
+  for word in Set.of(model.rules.flat_map(rule => model.forgotten_words(rule.premise))) {
+    premise = draw_premise(edit rng, measured, 2)
+    model.rules.push(ModelRule { name: "r{model.rules.size}", premise, conclusions: [word] })
+  }
+
+  model
+}
+
+// Draws a file whose only mistake, if it has one, is to test words that no rule concludes.
+pub fn draw_draft(edit rng: random.Rng, input_count: InputCount) -> Model {
   kinds = List.filled(input_count, Kind.input)
     + List.filled(rng.below(3), Kind.state)
     + List.filled(1 + rng.below(2), Kind.output)
@@ -119,6 +132,16 @@ pub fn Model.of_kind(self, kind: Kind) -> List<Int> {
 
 pub fn Model.words_of(self, scale: Int) -> List<Int> {
   List.filled_by(@words.size, at => at).filter(word => @words[word].scale == scale)
+}
+
+// The words of states and outputs that a premise tests and no rule concludes, as they're written.
+pub fn Model.forgotten_words(self, premise: Premise) -> List<Int> {
+  match premise {
+    :word(word) if @scales[@words[word].scale].kind is :input => []
+    :word(word) => if @rules.any(rule => rule.conclusions.has(word)) { [] } else { [word] }
+    :negated(inner) => @forgotten_words(inner)
+    :all_of(parts) | :any_of(parts) => parts.flat_map(part => @forgotten_words(part))
+  }
 }
 
 pub fn Model.word_text(self, word: Int) -> Text {

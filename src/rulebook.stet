@@ -1,5 +1,5 @@
 // Reads a whole rule file: its declarations, and the rules that use them.
-import ./inference { Chain, Circle, Condition, Link }
+import ./inference { Chain, Circle, Condition, Link, mentions }
 import ./tokens { Mistake, Tokens, split_lines }
 import ./vocabulary { Role, Vocabulary }
 
@@ -23,6 +23,18 @@ pub type Rulebook {
   }
   // No rule can overrule a reading.
   claim every rule in @rules { concludes_no_input(rule, @vocabulary) }
+  // No condition rests on a word that's false only because nothing could make it true.
+  claim every word, declared in @vocabulary.words {
+    if declared.role is not :input and is_tested(word, @rules) { is_concluded(word, @rules) }
+  }
+
+spec fn is_tested(word: Int, rules: [Rule]) -> Bool {
+  any rule in rules { mentions(rule.condition, word) }
+}
+
+spec fn is_concluded(word: Int, rules: [Rule]) -> Bool {
+  any rule in rules { rule.conclusions.has(word) }
+}
 
 pub spec fn concludes_no_input(rule: Rule, vocabulary: Vocabulary) -> Bool {
   every word in rule.conclusions { can_conclude(word, vocabulary) }
