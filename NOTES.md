@@ -1,7 +1,6 @@
 # Notes
 
 ## Open questions about the spec
-- **Should a file be refused if it tests a word that no rule concludes?** Such a word has degree 0, so `risk is not high` is fully true, and a forgotten rule can leave a setting in place, and no gap, with no warning.
 - **Should a setting be printed more finely?** Its places come from its range alone, and trailing zeros don't count. So a dose of 0.002 in a range of `0.000 to 1.000` is printed as `0.00 (exactly 1/500)`. The places could follow the range as it's written, or the corners of the words.
 - **Should invisible characters be refused?** Two words that look the same are different if one has an invisible character, which goes unnoticed if both are declared.
 
@@ -13,6 +12,7 @@
 5. The setting is the balance point of the combined conclusions, with their overlap counted once.
 6. A condition that's listed as uncovered really has no rule, and no uncovered condition is left out.
 7. A mistake in my rules or readings is refused, and never turned into advice.
+8. No advice and no list of gaps comes from a file that tests a state's or an output's word that no rule concludes, whatever the order of its rules.
 
 ## Other rules
 - Numbers are plain decimals of any length, such as `-12.5`. `1e3`, `1,000` and `.5` are refused.
@@ -24,6 +24,7 @@
 - "Very", "barely" and "a little" have no built-in meaning. They're part of the word that an engineer defines.
 - A file needs an output, each variable needs a word, and no two variables, rules or words of one variable share a name. A rule can't conclude an input.
 - A rule file is UTF-8, with no control characters but tabs and line ends. Only one mistake is reported, and a mistake in a declaration comes before one in a rule, wherever they are.
+- A word that's tested but never concluded is reported only if the file has no other mistake. The message names the file's first such test, and gives the line where its rule begins.
 - Parentheses and `not` nest up to 999 deep, which keeps the stack from overflowing.
 - A chained rule gets the degree that the earlier rules reached, and not a balance point. A word whose rules don't apply has degree 0, so `is not` is then fully true.
 - Rules that agree don't add up: a conclusion is as true as its strongest rule. Each rule is still shown with its own strength.

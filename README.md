@@ -65,6 +65,7 @@ Dozens of inputs usually take under a second. But every gap is listed, and when 
 
 - A rule's strength is the truth of its condition: `and` takes the weaker side, `or` the stronger, and `not` takes it from one. A `not` covers only the test or the parentheses right after it. Mixing `and` with `or` needs parentheses.
 - A rule can conclude several things, joined by `and`. A state's or an output's word is as true as the strongest rule that concludes it, and other rules can test it, though not in a circle.
+- Testing such a word, by `is` or `is not`, is a mistake unless some rule in the file concludes it. Any rule counts, above or below, even one that can never apply. A word that's never tested needs no rule.
 - Each word of an output is cut off at its degree. The setting is the balance point of the area that those shapes cover together.
 
 ## What's proved and what's tested
@@ -79,12 +80,12 @@ The proofs start from a rule file that has been read, and from readings that hav
 - **A setting is exactly the balance point** of its output's words, each cut off at its degree, with their overlap counted once. The proof takes the formulas for a trapezoid's area and moment as given.
 - **A setting lies within its declared range,** both exactly and as the rounded number in its row, which is within 0.005 of the exact one.
 - **The gaps are right.** Readings within their ranges are in one of an output's gaps if `advise` would give it no setting, and otherwise in none. Each gap's sample is inside that gap, and within the ranges.
-- **Some mistakes never get through:** a reading or a slope outside its range, a word that falls before it has risen, and a rule that concludes an input.
+- **Some mistakes never get through:** a reading or a slope outside its range, a word that falls before it has risen, a rule that concludes an input, and a test of a state's or an output's word that no rule concludes.
 
 **Checked on every run,** which stops rather than give a wrong answer: that each word is settled before a rule uses it, that sorted corners are in order, that an output with a true or partly true word has an area to balance, and that the gap search has an input left to try until it has its answer.
 
 **Only tested:**
-- That the rules, shapes and readings are the ones that you wrote, that valid ones are accepted, and that other mistakes are refused.
+- That the rules, shapes and readings are the ones that you wrote, that valid ones are accepted, that other mistakes are refused, and which mistake is reported.
 - The rest of what's printed, and the exit codes. That includes the "exactly" fraction, the strengths and their order, the text of a gap's sample and limits, and that shuffling the rules changes none of it.
 - That gaps don't overlap, and that neighbors with the same limits on later inputs share a row.
 - That a run finishes, and passes the checks above.

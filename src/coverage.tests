@@ -14,7 +14,14 @@ fn question(rules: Str) -> Coverage {
 }
 
 expect question("").answer() == false
-expect question("rule r: if alarm is not on then y is more").answer() == true
+
+test "a state is false once none of its rules can apply" {
+  calm = question("""
+    rule warn: if a is high then alarm is on
+    rule r: if alarm is not on then y is more
+    """)
+  expect calm.given([0], [:not_at_all]).answer() == true
+}
 
 test "levels that make no difference leave the same question" {
   all = question("rule r: if a is high and b is high and c is not high then y is more")

@@ -24,9 +24,13 @@ pub type Rulebook {
   // No rule can overrule a reading.
   claim every rule in @rules { concludes_no_input(rule, @vocabulary) }
   // No condition rests on a word that's false only because nothing could make it true.
-  claim every word, declared in @vocabulary.words {
-    if declared.role is not :input and is_tested(word, @rules) { is_concluded(word, @rules) }
+  claim forgets_no_rule(@rules, @vocabulary)
+
+spec fn forgets_no_rule(rules: [Rule], vocabulary: Vocabulary) -> Bool {
+  every word, declared in vocabulary.words {
+    if declared.role is not :input and is_tested(word, rules) { is_concluded(word, rules) }
   }
+}
 
 spec fn is_tested(word: Int, rules: [Rule]) -> Bool {
   any rule in rules { mentions(rule.condition, word) }
@@ -93,7 +97,28 @@ fn Rulebook.new(take vocabulary: Vocabulary, take rules: List<Rule>) -> Rulebook
     fail explain_circle(vocabulary, rules, circle)
   }
 
+  // This comes last, because any other mistake is reported ahead of it.
+  check_none_forgotten(vocabulary, rules)
   Rulebook { vocabulary, rules, chain }
+}
+
+// Fails at the file's first test of a state's or an output's word that no rule concludes.
+fn check_none_forgotten(vocabulary: Vocabulary, rules: [Rule]) {
+  claim if succeeds { forgets_no_rule(rules, vocabulary) }
+
+  concluded = Set.of(rules.flat_map(rule => rule.conclusions))
+  for at, rule in rules {
+    invariant every word, declared in vocabulary.words {
+      if declared.role is not :input and is_tested(word, rules[..at]) { concluded.has(word) }
+    }
+
+    for word in rule.condition.words() {
+      declared = vocabulary.words[word]
+      if declared.role is not :input and not concluded.has(word) {
+        fail Mistake { line: rule.line, message: "no rule concludes `{declared}`" }
+      }
+    }
+  }
 }
 
 fn explain_circle(vocabulary: Vocabulary, rules: [Rule], circle: Circle) -> Mistake {

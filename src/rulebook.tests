@@ -12,7 +12,8 @@ const declarations = """
   """
 
 fn condition(text: Str) -> Condition {
-  parse("{declarations}\nrule r: if {text} then y is more").rules[0].condition
+  support = "rule support: if x is low then s is on and s is off and y is less"
+  parse("{declarations}\nrule r: if {text} then y is more\n{support}").rules[0].condition
 }
 
 fn refusal_of_file(source: Str) -> Text {
@@ -83,6 +84,36 @@ test "a circle is spelled out" {
   ) == "11: the rules go in a circle: `s is on` depends on `s is off` depends on `s is on`"
   expect refusal("rule a: if y is more then y is more")
     == "10: the rules go in a circle: `y is more` depends on `y is more`"
+}
+
+test "the first test of a word with no rule is named, at the line where its rule begins" {
+  rules = """
+    rule z:
+      if x is low
+      and not (s is not off or s is on) then y is more
+    rule a: if s is on then y is more
+    """
+  expect refusal(rules) == "10: no rule concludes `s is off`"
+}
+
+test "a rule that can never apply still concludes its word" {
+  rules = """
+    input z from 0 to 10
+      low: falls from 0 to 4
+      high: rises from 6 to 10
+    rule a: if s is not on then y is more
+    rule b: if z is low and z is high then s is on
+    """
+  expect refusal(rules) == "accepted"
+}
+
+test "any other mistake is reported ahead of a forgotten rule" {
+  forgets = "rule a: if s is off then s is on"
+  expect refusal("{forgets}\nrule b: if z is low then y is less") == "11: `z` isn't declared"
+  expect refusal("{forgets}\n{forgets}") == "11: there's already a rule named `a`"
+  expect refusal("{forgets}\nrule b: if y is more then y is more")
+    == "11: the rules go in a circle: `y is more` depends on `y is more`"
+  expect refusal_of_file("state s\n on\n off\n{forgets}") == "0: no output is declared"
 }
 
 test "a condition can be long, but not endlessly deep" {
