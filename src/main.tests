@@ -70,6 +70,61 @@ test "an output that no rule applies to gets no setting, and the others still do
   })
 }
 
+test "a small dose isn't printed as zero" with scenarios {
+  rules = """
+    input surface in mm from 0 to 60
+      frothy: rises from 5 to 20
+    output defoamer in L from 0.000 to 1.000
+      a drop: rises from 0.001 to 0.002, falls from 0.002 to 0.003
+    rule dose: if surface is frothy then defoamer is a drop
+    """
+  expected = """
+    Settings
+      defoamer  0.00200 L (exactly 1/500)
+
+    Rule strengths
+      dose  ██████████  1  defoamer is a drop
+
+    Readings
+      surface  20 mm  1 frothy
+
+    """
+  with_tool(() => {
+    write_file("tank.rules", rules)
+    expect run_command("advise tank.rules surface=20") == CommandResult { stdout: expected }
+  })
+}
+
+test "each output has its own places, and a word that doesn't apply counts" with scenarios {
+  rules = """
+    input surface in mm from 0 to 60
+      frothy: rises from 5 to 20
+    output defoamer in L from 0 to 10
+      a drop: falls from 0 to 0.500
+      plenty: rises from 6 to 10
+    output stirring in rpm from -60 to 60
+      slower: rises from -40 to -20, falls from -20 to 0
+      faster: rises from 0 to 20, falls from 20 to 40
+    rule dose: if surface is frothy then defoamer is plenty and stirring is slower
+    """
+  expected = """
+    Settings
+      defoamer  8.667 L (exactly 26/3)
+      stirring  -20.00 rpm (exactly -20)
+
+    Rule strengths
+      dose  ██████████  1  defoamer is plenty and stirring is slower
+
+    Readings
+      surface  20 mm  1 frothy
+
+    """
+  with_tool(() => {
+    write_file("tank.rules", rules)
+    expect run_command("advise tank.rules surface=20") == CommandResult { stdout: expected }
+  })
+}
+
 test "gaps lists a sample of each uncovered region" with scenarios {
   expected = """
     No rule applies to stirring in these conditions:
