@@ -38,8 +38,11 @@ const spacings: List<(Int, Int)> = [
 fn draw_marks(edit rng: random.Rng) -> List<Number> {
   (widest, per_one) = spacings[rng.below(spacings.size)]
   var units = rng.below(20 * widest) - 12 * widest
-  List.filled_by(last_mark + 1, _ => {
+  has_whole_ends = rng.below(2) == 0  // Then the corners may be finer than the range.
+  List.filled_by(last_mark + 1, at => {
     units += 1 + rng.below(widest)
+    if has_whole_ends and at == 0 { return Number(units.floor_div(per_one)) }
+    if has_whole_ends and at == last_mark { return Number(units.ceil_div(per_one)) }
     Number(units, per_one)
   })
 }

@@ -20,8 +20,12 @@ fn setting_line(model: Model, output: Int, readings: [Number]) -> Text {
   scale = model.scales[output]
   setting =
     model.setting(output, readings) else return "{scale.name} no setting, because no rule applies"
-  places = max(scale.low().places(), scale.high().places()) + 2
-  "{scale.name} {setting.to_places(places)} (exactly {setting})"
+  var finest = max(scale.low().places(), scale.high().places())
+  for slope in model.words_of(output).flat_map(word => model.words[word].slopes) {
+    finest = max(finest, max(slope.zero_at.places(), slope.one_at.places()))
+  }
+
+  "{scale.name} {setting.to_places(finest + 2)} (exactly {setting})"
 }
 
 fn strength_lines(model: Model, readings: [Number]) -> List<Text> {

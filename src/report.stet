@@ -4,10 +4,10 @@ import unicode
 import ./advice { Advice, is_sound }
 import ./decimals
 import ./degree { Degree }
-import ./fraction { Fraction }
+import ./fraction { Fraction, at_most }
 import ./gaps { Gap, sample_of }
-import ./range { Range, is_within }
-import ./ratio { is_at_most }
+import ./range { is_within }
+import ./ratio { Ratio, is_at_most }
 import ./rulebook { Rulebook }
 import ./vocabulary { Variable }
 import ./zones { End, Stretch }
@@ -44,7 +44,7 @@ fn setting_rows(book: Rulebook, advice: Advice) -> List<List<Text>> {
   claim every at, output in book.vocabulary.outputs {
     result[at] is [name, text]
       and name == output.name
-      and tells_setting(text, advice.settings[at], output.range)
+      and tells_setting(text, advice.settings[at], output)
   }
 
   var rows = List<List<Text>>()
@@ -52,7 +52,7 @@ fn setting_rows(book: Rulebook, advice: Advice) -> List<List<Text>> {
     invariant rows.size == at and every done, earlier in book.vocabulary.outputs[..at] {
       rows[done] is [name, text]
         and name == earlier.name
-        and tells_setting(text, advice.settings[done], earlier.range)
+        and tells_setting(text, advice.settings[done], earlier)
     }
 
     rows.push([output.name, setting_text(advice.settings[at], output)])
@@ -64,35 +64,54 @@ fn setting_rows(book: Rulebook, advice: Advice) -> List<List<Text>> {
 fn setting_text(setting: Fraction?, output: Variable) -> Text {
   proved require output.range.is_decimal(),
     if setting is some(value) { is_within(value, output.range) }
-  claim tells_setting(result, setting, output.range)
+  claim tells_setting(result, setting, output)
 
   value = setting else return "no setting, because no rule applies"
-  number = rounded_setting(value, output.range)
+  number = rounded_setting(value, output)
   text = "{with_unit(number, output)} (exactly {value})"
   proof decimals.is_first_word(number, text)
   text
 }
 
 // The text begins with the setting as it's printed, or says that there's none.
-spec fn tells_setting(text: [u8], setting: Fraction?, range: Range) -> Bool {
+spec fn tells_setting(text: [u8], setting: Fraction?, output: Variable) -> Bool {
   value = setting else return text == "no setting, because no rule applies"
-  is_printed_setting(text.cut(' ').0, value, range)
+  is_printed_setting(text.cut(' ').0, value, output)
 }
 
-// The number is in the range, and no more than 1/200 from the exact setting.
-spec fn is_printed_setting(number: [u8], setting: Fraction, range: Range) -> Bool {
+// The number is in the range, no more than 1/200 from the exact setting, and fine enough for each
+// number in the output's declaration.
+spec fn is_printed_setting(number: [u8], setting: Fraction, output: Variable) -> Bool {
   printed = decimals.meaning(number) else return false
   error = printed.minus(setting.value())
-  is_at_most(range.low.value(), printed)
-    and is_at_most(printed, range.high.value())
+  is_at_most(output.range.low.value(), printed)
+    and is_at_most(printed, output.range.high.value())
     and -error.bottom <= 200 * error.top <= error.bottom
+    and every mark: Fraction {
+      if output.declares(mark) { is_fine_enough(printed, setting, mark) }
+    }
+}
+
+// The setting is rounded to at least two more places than the mark needs, and isn't moved past it.
+// So a dose of at least 0.001 isn't printed as zero, if that's where its word begins.
+spec fn is_fine_enough(printed: Ratio, setting: Fraction, mark: Fraction) -> Bool {
+  printed.bottom % (100 * mark.bottom()) == 0
+    and big.is_rounded_quotient(
+      printed.top,
+      setting.top() * printed.bottom,
+      setting.bottom(),
+      :half_even,
+    )
+    and (if at_most(mark, setting) { is_at_most(mark.value(), printed) })
+    and (if at_most(setting, mark) { is_at_most(printed, mark.value()) })
 }
 
 // With more places than either end of the range has, rounding can't take a setting past an end.
-fn rounded_setting(setting: Fraction, range: Range) -> Text {
-  proved require range.is_decimal(), is_within(setting, range)
-  claim is_printed_setting(result, setting, range)
+fn rounded_setting(setting: Fraction, output: Variable) -> Text {
+  proved require output.range.is_decimal(), is_within(setting, output.range)
+  claim is_printed_setting(result, setting, output)
 
+  range = output.range
   low_places = decimals.place_count(range.low)
   high_places = decimals.place_count(range.high)
   places = max(low_places, high_places) + 2

@@ -1,4 +1,5 @@
 // The variables that a rule file declares, and their words.
+import ./fraction { Fraction }
 import ./range { Range }
 import ./shape { Shape }
 import ./tokens { Mistake, Tokens }
@@ -14,6 +15,13 @@ pub Word is Shown {
 
 // An input or an output. `shapes` has each of its words, by number.
 pub data Variable { name: Text, unit: Text?, range: Range, shapes: Map<Size, Shape> }
+
+// Whether the number is an end of the variable's range, or of one of its words' slopes.
+pub spec fn Variable.declares(self, number: Fraction) -> Bool {
+  number == @range.low
+    or number == @range.high
+    or any _, shape in @shapes { shape.has_corner(number) }
+}
 
 pub type Vocabulary {
   pub readonly inputs: List<Variable> = [],
