@@ -1,7 +1,6 @@
 # Notes
 
 ## Open questions about the spec
-- **Should a setting be printed more finely?** Its places come from its range alone, and trailing zeros don't count. So a dose of 0.002 in a range of `0.000 to 1.000` is printed as `0.00 (exactly 1/500)`. The places could follow the range as it's written, or the corners of the words.
 - **Should invisible characters be refused?** Two words that look the same are different if one has an invisible character, which goes unnoticed if both are declared.
 
 ## Rules that must always hold
@@ -29,7 +28,7 @@
 - A chained rule gets the degree that the earlier rules reached, and not a balance point. A word whose rules don't apply has degree 0, so `is not` is then fully true.
 - Rules that agree don't add up: a conclusion is as true as its strongest rule. Each rule is still shown with its own strength.
 - An output's range bounds only that output, whether it stands for a speed or a change of speed. The program doesn't know the stirrer's present speed.
-- A setting is printed with two more decimal places than the finer end of its range needs, and a tie rounds to the even digit.
+- A setting is printed with two more decimal places than the finest number in its output's declaration needs. That counts the ends of the range and of every word's slopes, whether or not the word applies. Trailing zeros don't count, and a tie rounds to the even digit.
 - Rules are listed strongest first, and then by name. A bar rounds up, so it's empty only for a strength of 0.
 - Coverage is judged for each output alone. A rule that only concludes a state covers nothing.
 - `gaps` lists every gap, with no limit on rows or time, and prints nothing until it has them all.

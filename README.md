@@ -23,6 +23,8 @@ Build it with `stet build`, which writes tmp/main.
       surface      11 mm    3/5 barely foaming, 2/5 frothy
       temperature  41 °C    3/10 warm
 
+A setting has two more decimal places than the finest number in its output's declaration needs, counting the ends of its range and of all its words' slopes. So a dose whose word peaks at 0.002 is printed as `0.00200`.
+
 Every input needs a reading within its range. An output that no rule applies to gets `no setting, because no rule applies`.
 
 ## Find what no rule covers
@@ -78,7 +80,8 @@ The proofs start from a rule file that has been read, and from readings that hav
 - **Rule order changes no degree, strength or setting,** and nor does repeating a rule. The proof takes the declarations to be the same, and in the same order.
 - **An output gets a setting just when a rule about it applies,** however weakly. Otherwise its row says that no rule applies.
 - **A setting is exactly the balance point** of its output's words, each cut off at its degree, with their overlap counted once. The proof takes the formulas for a trapezoid's area and moment as given.
-- **A setting lies within its declared range,** both exactly and as the rounded number in its row, which is within 0.005 of the exact one.
+- **A setting lies within its declared range,** both exactly and as the rounded number in its row.
+- **A setting is printed finely enough.** It's rounded to at least two more places than any number in its output's declaration needs, with a tie going to the even digit, and rounding never moves it past one of those numbers.
 - **The gaps are right.** Readings within their ranges are in one of an output's gaps if `advise` would give it no setting, and otherwise in none. Each gap's sample is inside that gap, and within the ranges.
 - **Some mistakes never get through:** a reading or a slope outside its range, a word that falls before it has risen, a rule that concludes an input, and a test of a state's or an output's word that no rule concludes.
 
@@ -86,7 +89,7 @@ The proofs start from a rule file that has been read, and from readings that hav
 
 **Only tested:**
 - That the rules, shapes and readings are the ones that you wrote, that valid ones are accepted, that other mistakes are refused, and which mistake is reported.
-- The rest of what's printed, and the exit codes. That includes the "exactly" fraction, the strengths and their order, the text of a gap's sample and limits, and that shuffling the rules changes none of it.
+- The rest of what's printed, and the exit codes. That includes the exact count of a setting's places, the "exactly" fraction, the strengths and their order, the text of a gap's sample and limits, and that shuffling the rules changes none of it.
 - That gaps don't overlap, and that neighbors with the same limits on later inputs share a row.
 - That a run finishes, and passes the checks above.
 

@@ -101,13 +101,31 @@ pub fn exact(number: Fraction) -> Text {
 }
 
 // How many digits `exact` writes after the point.
-pub fn place_count(number: Fraction) -> Size {
+fn place_count(number: Fraction) -> Size {
   claim if is_decimal(number) { has_places(number, result) }
 
   text = exact(number)
   count = text.cut('.').1?.size else 0
   proof if is_decimal(number) { written_has_its_places(text, number, count) }
   count
+}
+
+// How many places the finest of the numbers needs.
+pub fn most_places(numbers: [Fraction]) -> Size {
+  claim every number in numbers {
+    if is_decimal(number) { has_places(number, result) }
+  }
+
+  var most: Size = 0
+  for at, number in numbers {
+    invariant every done in numbers[..at] {
+      if is_decimal(done) { has_places(done, most) }
+    }
+
+    most = max(most, place_count(number))
+  }
+
+  most
 }
 
 // Whether the number can be written exactly with this many places.

@@ -1,4 +1,6 @@
 // Lays out the results for a person to read.
+part proofs/report
+
 import big
 import unicode
 import ./advice { Advice, is_sound }
@@ -62,8 +64,7 @@ fn setting_rows(book: Rulebook, advice: Advice) -> List<List<Text>> {
 }
 
 fn setting_text(setting: Fraction?, output: Variable) -> Text {
-  proved require output.range.is_decimal(),
-    if setting is some(value) { is_within(value, output.range) }
+  proved require output.is_decimal(), if setting is some(value) { is_within(value, output.range) }
   claim tells_setting(result, setting, output)
 
   value = setting else return "no setting, because no rule applies"
@@ -106,20 +107,23 @@ spec fn is_fine_enough(printed: Ratio, setting: Fraction, mark: Fraction) -> Boo
     and (if at_most(setting, mark) { is_at_most(printed, mark.value()) })
 }
 
-// With more places than either end of the range has, rounding can't take a setting past an end.
+// With more places than any declared number has, rounding can't take a setting past one.
 fn rounded_setting(setting: Fraction, output: Variable) -> Text {
-  proved require output.range.is_decimal(), is_within(setting, output.range)
+  proved require output.is_decimal(), is_within(setting, output.range)
   claim is_printed_setting(result, setting, output)
 
-  range = output.range
-  low_places = decimals.place_count(range.low)
-  high_places = decimals.place_count(range.high)
-  places = max(low_places, high_places) + 2
-  number = decimals.rounded(setting, places)
+  finest = output.place_count()
+  number = decimals.rounded(setting, finest + 2)
   proof if decimals.meaning(number) is some(printed) {
-    decimals.rounding_keeps_order(printed, setting, places, range.low, low_places)
-    decimals.rounding_keeps_order(printed, setting, places, range.high, high_places)
-    big.exponents_add(10, 2, places - 2)
+    prove every mark: Fraction {
+      if output.declares(mark) { is_fine_enough(printed, setting, mark) }
+    } by {
+      if output.declares(mark) { two_more_places_are_enough(printed, setting, mark, finest) }
+    }
+
+    two_more_places_are_enough(printed, setting, output.range.low, finest)
+    two_more_places_are_enough(printed, setting, output.range.high, finest)
+    big.exponents_add(10, 2, finest)
   }
 
   number

@@ -19,6 +19,10 @@ pub spec fn Shape.peaks(self) -> Bool {
   if @rise is some(rise) and @fall is some(fall) { at_most(rise.high, fall.low) }
 }
 
+pub spec fn Shape.is_decimal(self) -> Bool {
+  (if @rise is some(rise) { rise.is_decimal() }) and (if @fall is some(fall) { fall.is_decimal() })
+}
+
 pub spec fn Shape.has_corner(self, point: Fraction) -> Bool {
   (@rise is some(rise) and (point == rise.low or point == rise.high))
     or (@fall is some(fall) and (point == fall.low or point == fall.high))

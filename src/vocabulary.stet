@@ -1,4 +1,5 @@
 // The variables that a rule file declares, and their words.
+import ./decimals
 import ./fraction { Fraction }
 import ./range { Range }
 import ./shape { Shape }
@@ -21,6 +22,21 @@ pub spec fn Variable.declares(self, number: Fraction) -> Bool {
   number == @range.low
     or number == @range.high
     or any _, shape in @shapes { shape.has_corner(number) }
+}
+
+pub spec fn Variable.is_decimal(self) -> Bool {
+  @range.is_decimal() and every _, shape in @shapes { shape.is_decimal() }
+}
+
+// How many decimal places the finest number in the declaration needs.
+pub fn Variable.place_count(self) -> Size {
+  proved require @is_decimal()
+  claim every number: Fraction {
+    if @declares(number) { decimals.has_places(number, result) }
+  }
+
+  numbers = @shapes.values().flat_map(shape => shape.corners()) + [@range.low, @range.high]
+  decimals.most_places(numbers)
 }
 
 pub type Vocabulary {
@@ -47,7 +63,7 @@ pub spec fn have_own_names(variables: [Variable]) -> Bool {
 
 // Each of the variable's words is listed with this role, and has a shape that fits its range.
 pub spec fn is_well_declared(variable: Variable, role: Role, words: [Word]) -> Bool {
-  variable.range.is_decimal() and every word, shape in variable.shapes {
+  variable.is_decimal() and every word, shape in variable.shapes {
     word < words.size and words[word].role == role and shape.fits(variable.range)
   }
 }
@@ -136,7 +152,7 @@ fn read_range(edit tokens: Tokens) -> Range {
 }
 
 fn read_shape(edit tokens: Tokens) -> Shape {
-  claim if succeeds { result.peaks() }
+  claim if succeeds { result.peaks() and result.is_decimal() }
 
   if tokens.eat("falls") { return Shape { fall: read_range(edit tokens) } }
   if not tokens.eat("rises") { fail tokens.unexpected("`rises` or `falls`") }
