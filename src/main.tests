@@ -262,6 +262,59 @@ test "an output's word needs a rule too, if it's tested" with scenarios {
   })
 }
 
+// Ends with the word `frothy`, on line 5.
+const foam = """
+  output stirring in rpm from -60 to 60
+    slower: rises from -40 to -20, falls from -20 to 0
+    faster: rises from 0 to 20, falls from 20 to 40
+  input surface in mm from 0 to 60
+    frothy: rises from 5 to 20
+  """
+
+test "an invisible character is refused, with its line and its code" with scenarios {
+  twin = """
+      frothy\u{200b}: falls from 5 to 20
+    rule calm: if surface is frothy\u{200b} then stirring is slower
+    """
+  with_tool(() => {
+    write_file("tank.rules", "{foam}\n{twin}")
+    expect run_command("advise tank.rules surface=2")
+      == refused("tank.rules:6: the line has an invisible character, U+200B")
+    write_file(
+      "tank.rules",
+      "{foam}\nrule ca\u{ad}lm: if surface is frothy then stirring is slower",
+    )
+    expect run_command("gaps tank.rules")
+      == refused("tank.rules:6: the line has an invisible character, U+00AD")
+  })
+}
+
+test "a file may have one byte-order mark, and invisible characters in comments" with scenarios {
+  rules = """
+    \u{feff}# Pasted from the hand\u{ad}book.\u{200b}
+    {foam}
+    rule calm: if surface is frothy then stirring is slower
+    """
+  expected = """
+    Settings
+      stirring  -20.00 rpm (exactly -20)
+
+    Rule strengths
+      calm  ██░░░░░░░░  1/5  stirring is slower
+
+    Readings
+      surface  8 mm  1/5 frothy
+
+    """
+  with_tool(() => {
+    write_file("tank.rules", rules)
+    expect run_command("advise tank.rules surface=8") == CommandResult { stdout: expected }
+    write_file("tank.rules", "\u{feff}{rules}")
+    expect run_command("advise tank.rules surface=8")
+      == refused("tank.rules:1: the line has an invisible character, U+FEFF")
+  })
+}
+
 test "lost output has its own exit code" with scenarios {
   with_tool(() => {
     process = start_command("advise paint.rules batch=1500 surface=2 temperature=45")
