@@ -1,15 +1,58 @@
+import ./helpers { paint_rules }
+
 fn texts(source: Str) -> Text {
   split_lines(source).map(line => line.items.map(token => token.text).join("|")).join("\n")
+}
+
+fn refusal(source: Str) -> Text {
+  _ = split_lines(source) catch mistake { return "{mistake.line else 0}: {mistake.message}" }
+  "accepted"
 }
 
 expect texts("a:(b,\t-1.5)  °C") == "a|:|(|b|,|-1.5|)|°C"
 expect texts("\u{feff}a # one\r\n\r\n  # two\nb#three") == "a\nb"
 
 test "a control character is refused, since it could hide a line or redraw the terminal" {
-  expect texts("a\nb # {each("\r", "\u{1b}", "\u{202e}")}c") fails Mistake {
+  expect texts("a\nb # {each("\r", "\u{1b}", "\u{200e}", "\u{202e}", "\u{2066}")}c") fails Mistake {
     line: 2,
     message: "the line has a control character",
   }
+}
+
+const invisible: List<(Text, Text)> = [
+  ("\u{ad}", "U+00AD"),
+  ("\u{200b}", "U+200B"),
+  ("\u{200c}", "U+200C"),
+  ("\u{200d}", "U+200D"),
+  ("\u{2060}", "U+2060"),
+  ("\u{2061}", "U+2061"),
+  ("\u{2062}", "U+2062"),
+  ("\u{2063}", "U+2063"),
+  ("\u{2064}", "U+2064"),
+  ("\u{feff}", "U+FEFF"),
+]
+
+test "wherever an invisible character is pasted, it's refused or it changes nothing" (
+  position: u16,
+  has_mark: Bool,
+) {
+  (pasted, code) = each(invisible)
+  source = "{if has_mark { "\u{feff}" } else { "" }}{paint_rules()}"
+  before = source.first_bytes(Int(position) % (source.size + 1))
+  damaged = "{before}{pasted}{source[before.size..]}"
+  is_in_comment = before.split('\n').last()?.has('#') == true
+  is_only_mark = before.is_empty() and code == "U+FEFF" and not has_mark
+  if is_in_comment or is_only_mark {
+    expect texts(damaged) == texts(paint_rules())
+  } else {
+    line = before.count("\n") + 1
+    expect refusal(damaged) == "{line}: the line has an invisible character, {code}"
+  }
+}
+
+test "other characters can be in a name, and look-alike spellings are kept apart" {
+  other = each("\u{ac}", "\u{ae}", "\u{301}", "\u{2065}", "\u{fe0f}", "\u{fefc}", "\u{ff01}")
+  expect texts("e{other} e") == "e{other}|e"
 }
 
 test "a word ends at a reserved name, or with its line" {
