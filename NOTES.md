@@ -1,7 +1,7 @@
 # Notes
 
 ## Open questions about the spec
-- **Should invisible characters be refused?** Two words that look the same are different if one has an invisible character, which goes unnoticed if both are declared.
+None.
 
 ## Rules that must always hold
 1. Every degree of truth is an exact fraction from zero to one.
@@ -23,6 +23,7 @@
 - "Very", "barely" and "a little" have no built-in meaning. They're part of the word that an engineer defines.
 - A file needs an output, each variable needs a word, and no two variables, rules or words of one variable share a name. A rule can't conclude an input.
 - A rule file is UTF-8, with no control characters but tabs and line ends. Only one mistake is reported, and a mistake in a declaration comes before one in a rule, wherever they are.
+- An invisible character of those that README.md lists is refused with its line and its code, such as `U+200B`. So is a second byte-order mark at the start of the file.
 - A word that's tested but never concluded is reported only if the file has no other mistake. The message names the file's first such test, and gives the line where its rule begins.
 - Parentheses and `not` nest up to 999 deep, which keeps the stack from overflowing.
 - A chained rule gets the degree that the earlier rules reached, and not a balance point. A word whose rules don't apply has degree 0, so `is not` is then fully true.

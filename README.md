@@ -70,6 +70,8 @@ Dozens of inputs usually take under a second. But every gap is listed, and when 
 - Testing such a word, by `is` or `is not`, is a mistake unless some rule in the file concludes it. Any rule counts, above or below, even one that can never apply. A word that's never tested needs no rule.
 - Each word of an output is cut off at its degree. The setting is the balance point of the area that those shapes cover together.
 
+Outside comments, the invisible characters U+00AD, U+200B to U+200D, U+2060 to U+2064 and U+FEFF are refused, except for a byte-order mark at the very start of the file. Other spellings that look alike are different names, such as one with a separately typed accent, or with an invisible character that isn't in this list.
+
 ## What's proved and what's tested
 
 The proofs start from a rule file that has been read, and from readings that have been matched to their inputs. They're about runs that finish, and they rely on the claims of Stet's own libraries.
@@ -88,7 +90,7 @@ The proofs start from a rule file that has been read, and from readings that hav
 **Checked on every run,** which stops rather than give a wrong answer: that each word is settled before a rule uses it, that sorted corners are in order, that an output with a true or partly true word has an area to balance, and that the gap search has an input left to try until it has its answer.
 
 **Only tested:**
-- That the rules, shapes and readings are the ones that you wrote, that valid ones are accepted, that other mistakes are refused, and which mistake is reported.
+- That the rules, shapes and readings are the ones that you wrote, that valid ones are accepted, that invisible characters and other mistakes are refused, and which mistake is reported.
 - The rest of what's printed, and the exit codes. That includes the exact count of a setting's places, the "exactly" fraction, the strengths and their order, the text of a gap's sample and limits, and that shuffling the rules changes none of it.
 - That gaps don't overlap, and that neighbors with the same limits on later inputs share a row.
 - That a run finishes, and passes the checks above.

@@ -17,13 +17,18 @@ const reserved: List<Text> = ["if", "then", "is", "and", "or", "not"]
 // Returns the tokens of each line that has any.
 pub fn split_lines(source: Str) -> List<Tokens> {
   var lines = List<Tokens>()
-  for index, text in source.trim_prefix("\u{feff}").lines() {
+  for index, text in source.lines() {  // This drops a byte-order mark at the very start.
     line = index + 1
     if text.chars.any(char => char != '\t' and char.is_unsafe_to_print()) {
       fail Mistake { line, message: "the line has a control character" }
     }
 
     (code, _) = text.cut('#')
+    if code.chars.first_where(is_invisible) is some(char) {
+      number = Int(char).hex(4).upper_ascii()
+      fail Mistake { line, message: "the line has an invisible character, U+{number}" }
+    }
+
     var spaced = copy code
     for mark in punctuation { spaced = spaced.replace(mark, " {mark} ") }
     items = unicode.words(spaced).map(word => Token { text: word, line })
@@ -31,6 +36,11 @@ pub fn split_lines(source: Str) -> List<Tokens> {
   }
 
   lines
+}
+
+// These come with pasted text, and would make two names that look the same differ.
+fn is_invisible(char: Char) -> Bool {
+  char is '\u{ad}' | '\u{200b}'..='\u{200d}' | '\u{2060}'..='\u{2064}' | '\u{feff}'
 }
 
 pub fn Tokens.append(edit self, next_line: Tokens) { @items.extend(next_line.items) }
