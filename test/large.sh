@@ -20,6 +20,11 @@ expect_line '  y  18.33 (exactly 55/3)'
 "$PROGRAM" gaps chain.rules > out || [ $? = 1 ]
 expect_line '  x=20    x <= 40'
 
+# The same chain without the rule that starts it, which only the last rule that's left tests.
+sed '$d' chain.rules > broken.rules
+"$PROGRAM" gaps broken.rules > out 2>&1 || [ $? = 2 ]
+expect_line 'shades: broken.rules:150005: no rule concludes `s50000 is on`'
+
 # 300 overlapping words that all apply, placed evenly around 249.5.
 awk 'BEGIN {
   print "input x from 0 to 7\n high: rises from 0 to 7\noutput y from 0 to 1000"
