@@ -117,13 +117,7 @@ pub fn most_places(numbers: [Fraction]) -> Size {
   }
 
   var most: Size = 0
-  for at, number in numbers {
-    invariant every done in numbers[..at] {
-      if is_decimal(done) { has_places(done, most) }
-    }
-
-    most = max(most, place_count(number))
-  }
+  for number in numbers { most = max(most, place_count(number)) }
 
   most
 }

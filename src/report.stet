@@ -118,6 +118,7 @@ fn rounded_setting(setting: Fraction, output: Variable) -> Text {
     prove every mark: Fraction {
       if output.declares(mark) { is_fine_enough(printed, setting, mark) }
     } by {
+      // Every declared number can be written with `finest` places.
       if output.declares(mark) { two_more_places_are_enough(printed, setting, mark, finest) }
     }
 

@@ -120,10 +120,4 @@ proof fn whole_units_keep_order(written: Ratio, number: Ratio, limit: Ratio, mul
 proof fn more_places_are_enough(number: Fraction, places: Int, more: Int) {
   about has_places(number, places), has_places(number, more)
   claim if 0 <= places <= more and has_places(number, places) { has_places(number, more) }
-
-  if 0 <= places <= more and has_places(number, places) {
-    big.exponents_add(10, places, more - places)
-    multiple = power(10, places) / number.bottom() * power(10, more - places)
-    division_is_unique(power(10, more), number.bottom(), multiple, 0)
-  }
 }

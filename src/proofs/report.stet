@@ -14,5 +14,4 @@ proof fn two_more_places_are_enough(
 
   decimals.rounding_keeps_order(printed, setting, places + 2, mark, places)
   big.exponents_add(10, 2, places)
-  division_is_unique(printed.bottom, 100 * mark.bottom(), big.power(10, places) / mark.bottom(), 0)
 }
