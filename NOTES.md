@@ -7,11 +7,14 @@ None.
 1. Every degree of truth is an exact fraction from zero to one.
 2. The order of my rules never changes the result.
 3. A recommended setting lies within its declared range, both exactly and as it's printed.
-4. When no rule applies, I'm told so and get no setting. When one applies, however weakly, I get a setting.
+4. When no rule applies, I'm told so and get no setting. When one applies, however weakly, I get a setting, unless the output depends on a bad reading in a log.
 5. The setting is the balance point of the combined conclusions, with their overlap counted once.
 6. A condition that's listed as uncovered really has no rule, and no uncovered condition is left out.
-7. A mistake in my rules or readings is refused, and never turned into advice.
+7. A mistake in my rules or readings is never turned into advice. It's refused, except that a bad reading in a log costs only what depends on it.
 8. No advice and no list of gaps comes from a file that tests a state's or an output's word that no rule concludes, whatever the order of its rules.
+9. A log's row with no bad reading gets just the settings that `advise` gives, whatever the other rows hold and whatever the order of the rules or the input columns.
+10. No setting rests on a bad reading: `advise` gives that same setting with any valid readings in place of the bad ones.
+11. A log's summary agrees with its rows, and each output's three counts add up to the number of rows.
 
 ## Other rules
 - Numbers are plain decimals of any length, such as `-12.5`. `1e3`, `1,000` and `.5` are refused.
@@ -33,3 +36,10 @@ None.
 - Rules are listed strongest first, and then by name. A bar rounds up, so it's empty only for a strength of 0.
 - Coverage is judged for each output alone. A rule that only concludes a state covers nothing.
 - `gaps` lists every gap, with no limit on rows or time, and prints nothing until it has them all.
+- Only a log's first mistake is reported. Its line counts empty lines and the line breaks inside quoted cells. It's where the row begins, or for broken quotes, where they break. A log with no rows is refused at its heading, or at line 1 if it has none.
+- A log's line that holds only spaces isn't empty, so it's a row. A space before or after a cell's quotes breaks them, and a CR outside quotes has to have an LF after it.
+- A log's first column is never an input, even if it has an input's name. Ignored columns may share a name. An input that no rule tests still needs a column.
+- A label keeps its spaces, and may be empty or repeated. It's copied even if a spreadsheet would run it as a formula.
+- The first column, with its heading, can't hold a tab, a line break or anything else that a rule file counts as a control character. That includes the marks that change the direction of text.
+- A jump is judged by the exact settings, so its two ends may be printed as the same number.
+- `replay` prints nothing until it has been through the whole log.
