@@ -1,0 +1,62 @@
+import ./helpers { paint_rules }
+import ./rulebook
+
+const heading = "time,batch,surface,temperature\n"
+
+fn paint_log(source: Str) -> BatchLog {
+  parse(rulebook.parse(paint_rules()).vocabulary.inputs, source)
+}
+
+fn refusal(source: Str) -> Text {
+  _ = paint_log(source) catch BadLog(bad) { return "{bad.line}: {bad.message}" }
+  "accepted"
+}
+
+test "columns are matched by name in any order, and the rest are ignored" {
+  expect paint_log("batch,temperature,note,\u{a0}surface ,batch,note\n B7 ,20,\t, 5\u{a0},,x")
+    == BatchLog { label_heading: "batch", rows: [Row { label: " B7 ", cells: ["", "5", "20"] }] }
+}
+
+test "quotes, CRLF, a byte-order mark and empty lines are accepted" {
+  log = paint_log(
+    "\u{feff}\r\n\"a,b\",batch,surface,temperature,\r\n\n\"\"\"\",\"1\",2,3,\"\r\n\"\n\n"
+  )
+  expect log
+    == BatchLog { label_heading: "a,b", rows: [Row { label: "\"", cells: ["1", "2", "3"] }] }
+}
+
+test "each input needs just one column, after the first" {
+  expect refusal("time,batch,Surface,temperature\na,1,2,3") == "1: there's no column for `surface`"
+  expect refusal("\nbatch,surface,temperature\n1,2,3") == "2: there's no column for `batch`"
+  expect refusal("time,batch,surface,temperature, batch\na,1,2,3,1")
+    == "1: `batch` has more than one column"
+}
+
+test "a row needs as many cells as the heading" {
+  expect refusal("{heading}a,1,2,3\n\nb,1,2\nc") == "4: the row has 3 cells, but the heading has 4"
+  expect refusal("{heading}a,\"1\n\",2,3\nb,\"1\n\",2,3,")
+    == "4: the row has 5 cells, but the heading has 4"
+  expect refusal("{heading}a,1,2,3\n{each(" ", "\"\"")}\n")
+    == "3: the row has 1 cell, but the heading has 4"
+}
+
+test "broken quotes are refused, even in an ignored column" {
+  start = "time,batch,surface,temperature,note\na,1,2,3,"
+  expect refusal("{start}\"open\nb,1,2,3,\n") == "2: a quote isn't closed"
+  expect refusal("{start}6\" pipe") == "2: an unquoted cell contains a quote"
+  expect refusal("{start}\"two\nlines\" ") == "3: there's text after a cell's closing quote"
+  expect refusal("{start}\rb,1,2,3,") == "2: a CR isn't followed by an LF"
+}
+
+test "the first column can't have a control character" {
+  char = each("\t", "\n", "\r", "\u{0}", "\u{1b}", "\u{7f}", "\u{85}", "\u{2028}", "\u{202e}")
+  expect refusal("{heading}\"a{char}\",1,2,3") == "2: the first column has a control character"
+  expect refusal("\"{char}\",batch,surface,temperature\na,1,2,3")
+    == "1: the first column has a control character"
+  expect refusal("{heading}a,\"1{char}0\",2,3") == "accepted"
+}
+
+test "a log needs a row" {
+  expect refusal(each("", "\u{feff}", "\n\r\n", heading, "{heading}\n")) == "1: the log has no rows"
+  expect refusal("\n\n{heading}") == "3: the log has no rows"
+}
