@@ -45,7 +45,7 @@ pub fn parse_readings(inputs: [Variable], arguments: [Text]) -> List<Fraction> {
   inputs.map(input => readings[input.name])
 }
 
-fn parse_reading(input: Variable, text: Str) -> Fraction {
+pub fn parse_reading(input: Variable, text: Str) -> Fraction {
   reading = decimals.parse(text) else fail BadReading {
     message: "`{input.name}` needs a number, such as 12.5, but has `{text}`",
   }
