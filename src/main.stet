@@ -3,27 +3,36 @@ import cli
 import io
 import system
 import ./advice { BadReading }
+import ./batch_log
 import ./gaps
+import ./replay { replay_row }
+import ./replay_report
 import ./report
 import ./rulebook { Rulebook }
+import ./sources
 import ./tokens { Mistake }
 
 // Blends loosely worded mixing rules into stirrer settings.
 type Command =
   // recommend settings for readings such as batch=1200
   | advise(rules: cli.File, readings: List<Text>)
-  | gaps(rules: cli.File)  // list sampled conditions that no rule covers
+  | gaps(rules: cli.File)                   // list sampled conditions that no rule covers
+  | replay(rules: cli.File, log: cli.File)  // try the rules on each row of a CSV log
 
 Command is cli.Cli
 
 // What to print, and whether the rules covered all that was asked about.
 data Answer { text: Text, is_covered: Bool }
 
+// The message begins with the log's name and line.
+data RefusedLog { message: Text }
+
 fn answer_for(command: Command) -> Answer {
   book = rulebook.parse(io.read_text(rules_file(command).path()))
   match command {
     :advise(_, readings) => advise(book, readings)
     :gaps(_) => list_gaps(book)
+    :replay(_, log) => replay_log(book, log)
   }
 }
 
@@ -46,9 +55,26 @@ fn list_gaps(book: Rulebook) -> Answer {
   Answer { text: reports.join("\n"), is_covered }
 }
 
+fn replay_log(book: Rulebook, file: cli.File) -> Answer {
+  source = io.read_text(file.path())
+  log = batch_log.parse(book.vocabulary.inputs, source) catch bad {
+    fail RefusedLog { message: "{file.text()}:{bad.line}: {bad.message}" }
+  }
+
+  found = sources.find(book)
+  var text = replay_report.heading_line(book, log.label_heading), is_covered = true
+  for row in log.rows {
+    outcome = replay_row(book, found, row.cells)
+    if not outcome.is_covered() { is_covered = false }
+    text += replay_report.row_line(book, row.label, outcome)
+  }
+
+  Answer { text, is_covered }
+}
+
 fn rules_file(command: Command) -> read cli.File {
   match command {
-    :advise(rules, _) | :gaps(rules) => rules
+    :advise(rules, _) | :gaps(rules) | :replay(rules, _) => rules
   }
 }
 
@@ -64,6 +90,7 @@ fn main() -> u8 {
         refuse("{rules_file(command).text()}{line}: {mistake.message}")
       }
       BadReading(bad) => refuse(bad.message)
+      RefusedLog(refused) => refuse(refused.message)
     }
   }
 

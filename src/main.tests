@@ -2,7 +2,7 @@
 import random
 import server/scenarios { CommandResult, run_command, start_command, write_file }
 import ./exact { Number }
-import ./helpers { paint_rules }
+import ./helpers { chained_rules, paint_rules }
 import ./model { InputCount, Model, draw_draft, draw_model }
 import ./printout { PrintedGap, expected_advice, read_gaps, squeezed }
 
@@ -315,9 +315,131 @@ test "a file may have one byte-order mark, and invisible characters in comments"
   })
 }
 
+fn replayed(rules: Str, log: Str, options: Str = "") -> CommandResult {
+  write_file("a.rules", rules)
+  write_file("log.csv", log)
+  run_command("replay a.rules log.csv {options}")
+}
+
+const paint_log = """
+  time,batch,surface,temperature
+  08:00,1240,11,41
+  08:05,1500,19.9,20
+  08:10,1700,22.5,22.5
+  08:15,,61,30
+  08:20,1500,25.01,20
+  08:25,600,12.5,20
+
+  """
+
+const chained_log = """
+  t,foam,heat,spare
+  a,10,40,0
+  b,20,50,NaN
+  c,30,,1
+  d,1e1,40,1
+  e,-0.1,100.1,
+  f,30,60,1
+  g,20,40,0
+
+  """
+
+test "replay prints each row's setting, and why" with scenarios {
+  expected = """
+    time,stirring,stirring why
+    08:00,2.44,loosen at 3/5
+    08:05,20.00,loosen at 1/150
+    08:10,,no rule applies
+    08:15,,bad reading: batch surface
+    08:20,-40.00,rescue at 1/1500
+    08:25,-11.93,calm hold at 1/2
+
+    """
+  with_tool(() => {
+    expect replayed(paint_rules(), paint_log) == CommandResult { exit_code: 1, stdout: expected }
+  })
+}
+
+test "a bad reading in a log costs only the outputs that depend on it" with scenarios {
+  expected = """
+    t,stirring,stirring why,defoamer,defoamer why
+    a,20.00,speed at 1,,no rule applies
+    b,0.00,ease speed at 1/2,0.00200,dose at 1/2
+    c,,bad reading: heat,0.00200,dose at 1
+    d,,bad reading: foam,,bad reading: foam
+    e,,bad reading: heat foam,,bad reading: foam
+    f,-20.00,ease at 1,0.00200,dose at 1
+    g,0.00,ease speed at 1/2,0.00200,dose at 1/2
+
+    """
+  with_tool(() => {
+    expect replayed(chained_rules, chained_log) == CommandResult { exit_code: 1, stdout: expected }
+  })
+}
+
+test "replay reads a spreadsheet's export" with scenarios {
+  log = "\u{feff}batch,temperature,note, surface ,batch\r\n"
+    + "\"B7, \"\"blue\"\"\",20,\"added resin,\r\nthen waited\", 5 ,\"1400\"\r\n\r\nB8,70.0,,60,0"
+  expected = """
+    batch,stirring,stirring why
+    "B7, ""blue""\",20.00,loosen at 1
+    B8,-46.00,rescue at 1
+
+    """
+  with_tool(() => {
+    expect replayed(paint_rules(), log) == CommandResult { stdout: expected }
+  })
+}
+
+test "a cell is quoted only if it holds a comma or a quote" with scenarios {
+  rules = """
+    input 6" from 0 to 1
+      on: rises from 0 to 1
+    output y" from 0 to 3
+      on: rises from 0 to 3
+    rule "r: if 6" is on then y" is on
+    """
+  log = `"a,b","6"""` + "\n\" x \",1\n\u{feff}y,\n,0\n"
+  expected = [
+    `"a,b","y""","y"" why"`,
+    ` x ,2.00,"""r at 1"`,
+    "\u{feff}" + `y,,"bad reading: 6"""`,
+    ",,no rule applies\n",
+  ]
+  with_tool(() => {
+    expect replayed(rules, log) == CommandResult { exit_code: 1, stdout: expected.join("\n") }
+  })
+}
+
+test "a mistake in a log is refused with its place, and no row is printed" with scenarios {
+  with_tool(() => {
+    expect replayed(paint_rules(), "time,batch,Surface,temperature\n08:00,1240,11,41\n")
+      == refused("log.csv:1: there's no column for `surface`")
+    expect replayed(
+      paint_rules(),
+      "time,batch,surface,temperature\n08:00,1240,11,41\n\n08:05,1240,11\n08:10,1240,11,41\n",
+    ) == refused("log.csv:4: the row has 3 cells, but the heading has 4")
+    expect run_command("replay paint.rules none.csv") == refused("none.csv: no such file or folder")
+    write_file("latin.csv", concat([paint_log, [0xb0]]))
+    expect run_command("replay paint.rules latin.csv") == refused("latin.csv: it isn't UTF-8 text")
+  })
+}
+
+test "a mistake in the rules is reported before one in the log" with scenarios {
+  rules = paint_rules().lines().filter(line => not line.starts_with("rule skin:")).join("\n")
+  with_tool(() => {
+    expected = refused("a.rules:33: no rule concludes `skinning is likely`")
+    expect replayed(rules, "time,batch\n") == expected
+    expect run_command("replay a.rules none.csv") == expected
+  })
+}
+
 test "lost output has its own exit code" with scenarios {
   with_tool(() => {
-    process = start_command("advise paint.rules batch=1500 surface=2 temperature=45")
+    write_file("log.csv", paint_log)
+    process = start_command(
+      each("advise paint.rules batch=1500 surface=2 temperature=45", "replay paint.rules log.csv")
+    )
     process.close_output()
     expect process.wait_for_exit(1m) == 3
   })

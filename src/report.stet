@@ -108,7 +108,7 @@ spec fn is_fine_enough(printed: Ratio, setting: Fraction, mark: Fraction) -> Boo
 }
 
 // With more places than any declared number has, rounding can't take a setting past one.
-fn rounded_setting(setting: Fraction, output: Variable) -> Text {
+pub fn rounded_setting(setting: Fraction, output: Variable) -> Text {
   proved require output.is_decimal(), is_within(setting, output.range)
   claim is_printed_setting(result, setting, output)
 
