@@ -3,23 +3,29 @@ import cli
 import io
 import system
 import ./advice { BadReading }
-import ./batch_log
+import ./batch_log { BatchLog }
 import ./gaps
 import ./replay { replay_row }
 import ./replay_report
 import ./report
 import ./rulebook { Rulebook }
 import ./sources
+import ./summary { Summary }
 import ./tokens { Mistake }
 
 // Blends loosely worded mixing rules into stirrer settings.
 type Command =
   // recommend settings for readings such as batch=1200
   | advise(rules: cli.File, readings: List<Text>)
-  | gaps(rules: cli.File)                   // list sampled conditions that no rule covers
-  | replay(rules: cli.File, log: cli.File)  // try the rules on each row of a CSV log
+  | gaps(rules: cli.File)  // list sampled conditions that no rule covers
+  | replay(rules: cli.File, log: cli.File, ReplayOptions)  // try the rules on each row of a CSV log
+
+data ReplayOptions {
+  summary: Bool,  // print totals for each output and rule, in place of the rows
+}
 
 Command is cli.Cli
+ReplayOptions is cli.Cli
 
 // What to print, and whether the rules covered all that was asked about.
 data Answer { text: Text, is_covered: Bool }
@@ -32,7 +38,10 @@ fn answer_for(command: Command) -> Answer {
   match command {
     :advise(_, readings) => advise(book, readings)
     :gaps(_) => list_gaps(book)
-    :replay(_, log) => replay_log(book, log)
+    :replay(_, file, options) => {
+      log = read_log(book, file)
+      if options.summary { summarize(book, log) } else { list_rows(book, log) }
+    }
   }
 }
 
@@ -55,12 +64,14 @@ fn list_gaps(book: Rulebook) -> Answer {
   Answer { text: reports.join("\n"), is_covered }
 }
 
-fn replay_log(book: Rulebook, file: cli.File) -> Answer {
+fn read_log(book: Rulebook, file: cli.File) -> BatchLog {
   source = io.read_text(file.path())
-  log = batch_log.parse(book.vocabulary.inputs, source) catch bad {
+  batch_log.parse(book.vocabulary.inputs, source) catch bad {
     fail RefusedLog { message: "{file.text()}:{bad.line}: {bad.message}" }
   }
+}
 
+fn list_rows(book: Rulebook, log: BatchLog) -> Answer {
   found = sources.find(book)
   var text = replay_report.heading_line(book, log.label_heading), is_covered = true
   for row in log.rows {
@@ -72,9 +83,19 @@ fn replay_log(book: Rulebook, file: cli.File) -> Answer {
   Answer { text, is_covered }
 }
 
+fn summarize(book: Rulebook, log: BatchLog) -> Answer {
+  found = sources.find(book)
+  var summary = Summary(book)
+  for row in log.rows { summary.add(replay_row(book, found, row.cells)) }
+  Answer {
+    text: replay_report.summary_report(book, log.rows, summary),
+    is_covered: summary.is_covered(),
+  }
+}
+
 fn rules_file(command: Command) -> read cli.File {
   match command {
-    :advise(rules, _) | :gaps(rules) | :replay(rules, _) => rules
+    :advise(rules, _) | :gaps(rules) | :replay(rules, _, _) => rules
   }
 }
 

@@ -377,6 +377,75 @@ test "a bad reading in a log costs only the outputs that depend on it" with scen
   })
 }
 
+test "the summary counts each output's and each rule's rows" with scenarios {
+  expected = """
+    Outputs
+      output    set  no rule  bad reading  biggest jump
+      stirring  4    1        1            20.00 at 08:05 to -40.00 at 08:20
+
+    Rules
+      rule    applied  unknown  peak
+      calm    2        1        1/2 at 08:25
+      cool    1        1        3/10 at 08:00
+      hold    2        1        1/2 at 08:25
+      loosen  2        1        3/5 at 08:00
+      rescue  1        1        1/1500 at 08:20
+      skin    1        1        3/10 at 08:00
+
+    """
+  with_tool(() => {
+    expect replayed(paint_rules(), paint_log, "--summary")
+      == CommandResult { exit_code: 1, stdout: expected }
+  })
+}
+
+test "the summary shows a rule that never applied, and an output that never jumped" with scenarios {
+  expected = """
+    Outputs
+      output    set  no rule  bad reading  biggest jump
+      stirring  4    0        3            20.00 at a to 0.00 at b
+      defoamer  4    1        2            none
+
+    Rules
+      rule   applied  unknown  peak
+      boil   0        2        never applied
+      dose   4        2        1 at c
+      ease   4        2        1 at c
+      speed  3        3        1 at a
+      spot   2        2        1 at f
+
+    """
+  with_tool(() => {
+    expect replayed(chained_rules, chained_log, "--summary")
+      == CommandResult { exit_code: 1, stdout: expected }
+  })
+}
+
+test "a bad reading that no output depends on leaves the exit code at 0" with scenarios {
+  rules = "{chained_rules}\nstate idle\n on\nrule idle: if spare is on then idle is on"
+  with_tool(() => {
+    expect replayed(rules, "t,foam,heat,spare\na,20,50,", each("", "--summary")).exit_code == 0
+  })
+}
+
+test "a file with no inputs or rules can be replayed" with scenarios {
+  rules = "output y from 0 to 1\n on: rises from 0 to 1"
+  expected = """
+    Outputs
+      output  set  no rule  bad reading  biggest jump
+      y       0    1        0            none
+
+    Rules
+      rule  applied  unknown  peak
+
+    """
+  with_tool(() => {
+    expect replayed(rules, "t\na")
+      == CommandResult { exit_code: 1, stdout: "t,y,y why\na,,no rule applies\n" }
+    expect replayed(rules, "t\na", "--summary") == CommandResult { exit_code: 1, stdout: expected }
+  })
+}
+
 test "replay reads a spreadsheet's export" with scenarios {
   log = "\u{feff}batch,temperature,note, surface ,batch\r\n"
     + "\"B7, \"\"blue\"\"\",20,\"added resin,\r\nthen waited\", 5 ,\"1400\"\r\n\r\nB8,70.0,,60,0"
@@ -429,7 +498,7 @@ test "a mistake in the rules is reported before one in the log" with scenarios {
   rules = paint_rules().lines().filter(line => not line.starts_with("rule skin:")).join("\n")
   with_tool(() => {
     expected = refused("a.rules:33: no rule concludes `skinning is likely`")
-    expect replayed(rules, "time,batch\n") == expected
+    expect replayed(rules, "time,batch\n", each("", "--summary")) == expected
     expect run_command("replay a.rules none.csv") == expected
   })
 }

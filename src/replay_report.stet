@@ -1,8 +1,10 @@
 // Lays out what came of replaying a log.
+import ./batch_log { Row }
 import ./degree { Degree }
 import ./replay { Outcome }
-import ./report { rounded_setting }
+import ./report { rounded_setting, section }
 import ./rulebook { Rulebook }
+import ./summary { Jump, Peak, Summary }
 import ./vocabulary { Variable }
 
 pub fn heading_line(book: Rulebook, label_heading: Str) -> Text {
@@ -51,4 +53,34 @@ fn csv_line(cells: [Text]) -> Text { "{cells.map(cell => csv_cell(cell)).join(",
 
 fn csv_cell(cell: Str) -> Text {
   if cell.has(',') or cell.has('"') { "\"{cell.replace("\"", "\"\"")}\"" } else { cell }
+}
+
+pub fn summary_report(book: Rulebook, rows: [Row], summary: Summary) -> Text {
+  var outputs: List<List<Text>> = [["output", "set", "no rule", "bad reading", "biggest jump"]]
+  for at, output in book.vocabulary.outputs {
+    tally = summary.outputs[at]
+    jump = jump_text(tally.biggest_jump, output, rows)
+    outputs.push([output.name, "{tally.set}", "{tally.no_rule}", "{tally.bad_reading}", jump])
+  }
+
+  var rules: List<List<Text>> = [["rule", "applied", "unknown", "peak"]]
+  for at, rule in book.rules {
+    tally = summary.rules[at]
+    rules.push([rule.name, "{tally.applied}", "{tally.unknown}", peak_text(tally.peak, rows)])
+  }
+
+  rules[1..].sort_by(cells => cells[0][..])
+  "{section("Outputs", outputs)}\n{section("Rules", rules)}"
+}
+
+fn jump_text(biggest: Jump?, output: Variable, rows: [Row]) -> Text {
+  jump = biggest else return "none"
+  [jump.from, jump.to]
+    .map(end => "{rounded_setting(end.setting, output)} at {rows[end.row].label}")
+    .join(" to ")
+}
+
+fn peak_text(highest: Peak?, rows: [Row]) -> Text {
+  peak = highest else return "never applied"
+  "{peak.strength} at {rows[peak.row].label}"
 }

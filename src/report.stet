@@ -35,7 +35,7 @@ pub spec fn has_sound_settings(book: Rulebook, advice: Advice) -> Bool {
     }
 }
 
-fn section(title: Str, rows: [List<Text>]) -> Text {
+pub fn section(title: Str, rows: [List<Text>]) -> Text {
   if rows.is_empty() { return "" }
   "{title}\n{unicode.format_table(rows, []).lines().map(line => "  {line}\n").join("")}"
 }
