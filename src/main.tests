@@ -3,6 +3,7 @@ import random
 import server/scenarios { CommandResult, run_command, start_command, write_file }
 import ./exact { Number }
 import ./helpers { chained_rules, paint_rules }
+import ./log_model { draw_rows, expected_exit_code, expected_rows, expected_summary, log_source }
 import ./model { InputCount, Model, draw_draft, draw_model }
 import ./printout { PrintedGap, expected_advice, read_gaps, squeezed }
 
@@ -608,6 +609,71 @@ test "the samples and limits that gaps prints are the model's uncovered conditio
         expect squeezed(run_command("advise drawn.rules {gap.arguments}").stdout)
           .has("{model.scales[output].name} no setting, because no rule applies")
       }
+    }
+  })
+}
+
+test "replay prints the rows and the summary that the model expects" (
+  seed: u64,
+  input_count: InputCount,
+) with scenarios {
+  var rng = random.new(seed)
+  model = draw_model(edit rng, input_count)
+  rows = draw_rows(edit rng, model)
+  (source, log) = (model.source(edit rng), log_source(edit rng, model, rows))
+  with_tool(() => {
+    exit_code = expected_exit_code(model, rows)
+    expect replayed(source, log) == CommandResult { exit_code, stdout: expected_rows(model, rows) }
+    summary = replayed(source, log, "--summary")
+    expect squeezed(summary.stdout) == expected_summary(model, rows)
+    expect summary.exit_code == exit_code
+  })
+}
+
+test "advise agrees with each row, with any valid readings in place of the bad ones" (
+  seed: u64,
+  input_count: InputCount,
+) with scenarios {
+  var rng = random.new(seed)
+  model = draw_model(edit rng, input_count)
+  rows = draw_rows(edit rng, model)
+  with_tool(() => {
+    lines = replayed(model.source(edit rng), log_source(edit rng, model, rows)).stdout
+      .lines()
+      .map(line => copy line)
+    write_file("shuffled.rules", model.source(edit rng))
+    for at, row in rows {
+      others = model.draw_readings(edit rng)
+      arguments = model.of_kind(:input).map(input => {
+        reading = if row.lost.has(input) { others[input] } else { row.readings[input] }
+        "{model.scales[input].name}={reading.decimal()}"
+      })
+
+      advised = squeezed(run_command("advise shuffled.rules {arguments.join(" ")}").stdout)
+      for output, cells in lines[at + 1].split(',').list()[1..].chunks(2).list() {
+        if cells[1].starts_with("bad reading") {
+          expect cells[0] == "" and not row.lost.is_empty()
+        } else {
+          expect advised[output + 1].words().get(1) == if cells[0] == "" { "no" } else { cells[0] }
+        }
+      }
+    }
+  })
+}
+
+test "a damaged log is refused at a line or replayed, and never panics" (
+  position: u16,
+  new_byte: u8?,
+) with scenarios {
+  var bytes = copy paint_log.bytes
+  at = Int(position) % bytes.size
+  if new_byte is some(byte) { bytes[at] = byte } else { bytes.truncate(at) }
+  with_tool(() => {
+    result = replayed(paint_rules(), bytes.utf8_lossy(), each("", "--summary"))
+    if result.exit_code == 2 {
+      expect result.stdout == "" and result.stderr.starts_with("shades: log.csv:")
+    } else {
+      expect result.exit_code is 0 | 1 and result.stderr == "" and not result.stdout.is_empty()
     }
   })
 }

@@ -20,12 +20,17 @@ fn setting_line(model: Model, output: Int, readings: [Number]) -> Text {
   scale = model.scales[output]
   setting =
     model.setting(output, readings) else return "{scale.name} no setting, because no rule applies"
+  "{scale.name} {printed_setting(model, output, setting)} (exactly {setting})"
+}
+
+pub fn printed_setting(model: Model, output: Int, setting: Number) -> Text {
+  scale = model.scales[output]
   var finest = max(scale.low().places(), scale.high().places())
   for slope in model.words_of(output).flat_map(word => model.words[word].slopes) {
     finest = max(finest, max(slope.zero_at.places(), slope.one_at.places()))
   }
 
-  "{scale.name} {setting.to_places(finest + 2)} (exactly {setting})"
+  setting.to_places(finest + 2)
 }
 
 fn strength_lines(model: Model, readings: [Number]) -> List<Text> {
