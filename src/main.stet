@@ -5,11 +5,10 @@ import system
 import ./advice { BadReading }
 import ./batch_log { BatchLog }
 import ./gaps
-import ./replay { replay_row }
+import ./replay
 import ./replay_report
 import ./report
 import ./rulebook { Rulebook }
-import ./sources
 import ./summary { Summary }
 import ./tokens { Mistake }
 
@@ -72,21 +71,18 @@ fn read_log(book: Rulebook, file: cli.File) -> BatchLog {
 }
 
 fn list_rows(book: Rulebook, log: BatchLog) -> Answer {
-  found = sources.find(book)
   var text = replay_report.heading_line(book, log.label_heading), is_covered = true
-  for row in log.rows {
-    outcome = replay_row(book, found, row.cells)
+  replay.each_outcome(book, log.rows, (row, outcome) => {
     if not outcome.is_covered() { is_covered = false }
     text += replay_report.row_line(book, row.label, outcome)
-  }
+  })
 
   Answer { text, is_covered }
 }
 
 fn summarize(book: Rulebook, log: BatchLog) -> Answer {
-  found = sources.find(book)
   var summary = Summary(book)
-  for row in log.rows { summary.add(replay_row(book, found, row.cells)) }
+  replay.each_outcome(book, log.rows, (_, outcome) => summary.add(outcome))
   Answer {
     text: replay_report.summary_report(book, log.rows, summary),
     is_covered: summary.is_covered(),

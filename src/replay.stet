@@ -1,5 +1,7 @@
-// Works out what the rules make of one row of a log, in which some readings may be bad.
+// Works out what the rules make of each row of a log, in which some readings may be bad.
+import parallel
 import ./advice { BadReading, advise }
+import ./batch_log { Row }
 import ./degree { Degree }
 import ./fraction { Fraction }
 import ./rulebook { Rulebook }
@@ -15,8 +17,20 @@ pub data Outcome { strengths: List<Degree?>, verdicts: List<Verdict> }
 
 pub fn Outcome.is_covered(self) -> Bool { @verdicts.all(verdict => verdict is :set(_)) }
 
+// Enough rows to keep the cores busy. A whole log's strengths could fill the memory.
+const rows_at_once = 128
+
+// Passes on each row and its outcome, in the log's order.
+pub fn each_outcome(book: Rulebook, rows: [Row], handle: fn(Row, Outcome)) {
+  found = sources.find(book)
+  for some_rows in rows.chunks(rows_at_once) {
+    outcomes = parallel.map(some_rows, row => replay_row(book, found, row.cells))
+    for at, row in some_rows { handle(row, outcomes[at]) }
+  }
+}
+
 // Takes a cell for each input.
-pub fn replay_row(book: Rulebook, sources: Sources, cells: [Text]) -> Outcome {
+fn replay_row(book: Rulebook, sources: Sources, cells: [Text]) -> Outcome {
   var readings = List<Fraction>(), bad = List<Size>()
   for at, input in book.vocabulary.inputs {
     // Any number can stand in for a bad reading, since all that depends on it is withheld below.

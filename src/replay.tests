@@ -38,3 +38,12 @@ test "an output lists just the bad inputs that it depends on" {
 test "the ends of a range aren't bad" {
   expect outcome_for(each("0", "-0", "+100.00"), "50", "1").is_covered()
 }
+
+test "rows are passed on in order, each with its own outcome" {
+  book = rulebook.parse(chained_rules)
+  count = each(1, rows_at_once, 2 * rows_at_once + 1)
+  rows = List.filled_by(count, at => Row { label: "{at}", cells: ["{at % 103}", "{at % 53}", "0"] })
+  var seen = List<(Text, Outcome)>()
+  each_outcome(book, rows, (row, outcome) => seen.push((row.label, outcome)))
+  expect seen == rows.map(row => (row.label, replay_row(book, sources.find(book), row.cells)))
+}

@@ -61,3 +61,36 @@ BEGIN {
 }' > table.rules
 "$PROGRAM" gaps table.rules > out
 expect_line 'Some rule applies to y in every condition.'
+
+# A day's log, with a row for each second. The heat drops out once a minute, and the foam once.
+cat > tank.rules <<'RULES'
+input heat from 0 to 100
+  warm: rises from 40 to 60
+input foam from 0 to 50
+  high: rises from 10 to 30
+output stirring from -40 to 40
+  slower: rises from -40 to -20, falls from -20 to 10
+  faster: rises from -10 to 20, falls from 20 to 40
+rule ease: if foam is high then stirring is slower
+rule speed: if heat is warm then stirring is faster
+RULES
+awk 'BEGIN {
+  print "second,foam,heat\n0,30,0\n1,0,60\n2,,50"
+  for (i = 3; i < 86400; i++)
+    printf "%d,%d.%03d,%s\n", i, 11 + i % 18, i % 997, i % 60 == 59 ? "" : 41 + i % 19 "." i % 991
+}' > day.csv
+timeout 60 "$PROGRAM" replay tank.rules day.csv > out || [ $? = 1 ]
+[ "$(wc -l < out)" = 86401 ]
+[ "$(cut -d, -f1 out | cksum)" = "$(cut -d, -f1 day.csv | cksum)" ]
+expect_line '86399,,bad reading: heat'
+last=$("$PROGRAM" advise tank.rules foam=27.656 heat=46.181 | awk 'NR == 2 { print $2 }')
+expect_line "86398,$last,ease at 2207/2500"
+timeout 60 "$PROGRAM" replay tank.rules day.csv --summary > out || [ $? = 1 ]
+expect_line '  stirring  84959  0        1441         -16.67 at 0 to 16.67 at 1'
+expect_line '  speed  84959    1440     1 at 1'
+
+# A bad reading is followed down the whole chain of 50,000.
+printf 't,x\na,60\nb,\n' > chain.csv
+"$PROGRAM" replay chain.rules chain.csv > out || [ $? = 1 ]
+expect_line 'a,18.33,last at 1/2'
+expect_line 'b,,bad reading: x'
