@@ -217,3 +217,15 @@ pub proof fn rule_order_changes_no_advice(a: Rulebook, b: Rulebook, readings: [F
     inference.rule_order_is_ignored(a.chain, b.chain, given, from_a.degrees, from_b.degrees)
   }
 }
+
+// An output's setting depends only on the degrees of its own words.
+pub proof fn setting_follows_words(book: Rulebook, a: [Fraction], b: [Fraction], at: Size) {
+  require a.size == book.vocabulary.inputs.size, b.size == a.size, at < book.vocabulary.outputs.size
+  claim if advise(book, a) returns from_a and advise(book, b) returns from_b {
+    if every word, _ in book.vocabulary.outputs[at].shapes {
+      from_a.degrees[word] == from_b.degrees[word]
+    } {
+      from_a.settings[at] == from_b.settings[at]
+    }
+  }
+}

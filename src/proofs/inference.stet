@@ -2,7 +2,7 @@
 part of inference
 
 // A condition's truth depends only on the words that it mentions.
-proof fn truth_follows_words(condition: Condition, a: [Degree], b: [Degree]) {
+pub proof fn truth_follows_words(condition: Condition, a: [Degree], b: [Degree]) {
   require a.size == b.size
   require every word in 0..a.size {
     if mentions(condition, word) { is_equal(value_of(a[word]), value_of(b[word])) }
