@@ -39,9 +39,9 @@ test "a rule peaks where it's first at its strongest, and not at 0" {
   var tally = RuleTally {}
   tally.add(0, Degree.zero())
   tally.add(1, none)
-  expect tally == RuleTally { unknown: 1 }
+  expect (tally.applied, tally.unknown) == (0, 1) and tally.peak is none
 
   for at, thirds in [1, 2, 0, 2, 1] { tally.add(2 + at, degree_of(thirds, 3)) }
-  expect tally
-    == RuleTally { applied: 4, unknown: 1, peak: Peak { row: 3, strength: degree_of(2, 3) } }
+  expect (tally.applied, tally.unknown) == (4, 1)
+  expect tally.peak == Peak { row: 3, strength: degree_of(2, 3) }
 }
