@@ -188,10 +188,11 @@ fn setting_for(output: Variable, degrees: [Degree]) -> Fraction? {
   claim is_sound(result, output, degrees)
   claim if result is some(setting) { is_balanced(setting, output, degrees) }
 
-  balance_point(output.range, output.shapes.map((word, shape) => Conclusion {
-    shape,
-    support: degrees[word],
-  }))
+  balance_point(output.range, conclusions_for(output, degrees))
+}
+
+fn conclusions_for(output: Variable, degrees: [Degree]) -> List<Conclusion> {
+  output.shapes.map((word, shape) => Conclusion { shape, support: degrees[word] })
 }
 
 // Each rule of `a` is in `b`, though it may have another name, line or position.
@@ -227,5 +228,9 @@ pub proof fn setting_follows_words(book: Rulebook, a: [Fraction], b: [Fraction],
     } {
       from_a.settings[at] == from_b.settings[at]
     }
+  }
+
+  if advise(book, a) returns from_a and advise(book, b) returns from_b {
+    same_words_give_same_setting(book.vocabulary.outputs[at], from_a.degrees, from_b.degrees)
   }
 }

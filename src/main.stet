@@ -82,7 +82,12 @@ fn list_rows(book: Rulebook, log: BatchLog) -> Answer {
 
 fn summarize(book: Rulebook, log: BatchLog) -> Answer {
   var summary = Summary(book)
-  replay.each_outcome(book, log.rows, (_, outcome) => summary.add(outcome))
+  replay.each_outcome(book, log.rows, (_, outcome) => {
+    invariant summary.fits(book)
+
+    summary.add(outcome)
+  })
+
   Answer {
     text: replay_report.summary_report(book, log.rows, summary),
     is_covered: summary.is_covered(),

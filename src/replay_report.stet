@@ -1,6 +1,7 @@
 // Lays out what came of replaying a log.
 import ./batch_log { Row }
 import ./degree { Degree }
+import ./range { is_within }
 import ./replay { Outcome }
 import ./report { rounded_setting, section }
 import ./rulebook { Rulebook }
@@ -14,6 +15,8 @@ pub fn heading_line(book: Rulebook, label_heading: Str) -> Text {
 }
 
 pub fn row_line(book: Rulebook, label: Str, outcome: Outcome) -> Text {
+  proved require outcome.fits(book)
+
   var cells: List<Text> = [label]
   for at, output in book.vocabulary.outputs {
     (setting, why): (Text, Text) = match outcome.verdicts[at] {
@@ -56,6 +59,8 @@ fn csv_cell(cell: Str) -> Text {
 }
 
 pub fn summary_report(book: Rulebook, rows: [Row], summary: Summary) -> Text {
+  proved require summary.fits(book)
+
   var outputs: List<List<Text>> = [["output", "set", "no rule", "bad reading", "biggest jump"]]
   for at, output in book.vocabulary.outputs {
     tally = summary.outputs[at]
@@ -74,6 +79,11 @@ pub fn summary_report(book: Rulebook, rows: [Row], summary: Summary) -> Text {
 }
 
 fn jump_text(biggest: Jump?, output: Variable, rows: [Row]) -> Text {
+  proved require output.is_decimal(),
+    if biggest is some(jump) {
+      is_within(jump.from.setting, output.range) and is_within(jump.to.setting, output.range)
+    }
+
   jump = biggest else return "none"
   [jump.from, jump.to]
     .map(end => "{rounded_setting(end.setting, output)} at {rows[end.row].label}")

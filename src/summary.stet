@@ -124,6 +124,13 @@ fn RuleTally.add(edit self, row: Size, strength: Degree?) {
 
 // The rest is for claims.
 
+// It has a tally for each output, and each setting so far is within its range.
+pub spec fn Summary.fits(self, book: Rulebook) -> Bool {
+  @outputs.size == book.vocabulary.outputs.size and every at, output in book.vocabulary.outputs {
+    every verdict in @outputs[at].verdicts { verdict.fits(output) }
+  }
+}
+
 // The exact difference, up or down.
 spec fn difference(a: Fraction, b: Fraction) -> Ratio {
   claim result.bottom > 0, result.top >= 0

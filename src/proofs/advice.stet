@@ -41,3 +41,23 @@ pub proof fn applying_rules_give_support(rules: [Rule], output: Variable, degree
   claim some_rule_applies(rules, output, degrees)
     == any word, _ in output.shapes { word < degrees.size and degrees[word].fraction.top() > 0 }
 }
+
+proof fn same_words_give_same_setting(output: Variable, x: [Degree], y: [Degree]) {
+  require every word, shape in output.shapes {
+    word < x.size and word < y.size and shape.fits(output.range)
+  }
+
+  claim if every word, _ in output.shapes { x[word] == y[word] } {
+    if setting_for(output, x) returns from_x and setting_for(output, y) returns from_y {
+      from_x == from_y
+    }
+  }
+
+  if every word, _ in output.shapes { x[word] == y[word] } {
+    if conclusions_for(output, x) returns from_x and conclusions_for(output, y) returns from_y {
+      prove from_x.size == from_y.size
+      prove every at in 0..from_x.size { from_x[at] == from_y[at] }
+      prove from_x == from_y
+    }
+  }
+}
