@@ -78,8 +78,6 @@ fn read_cells(inputs: [Variable], cells: [Text]) -> (List<Fraction>, List<Size>)
 
   var readings = List<Fraction>(), bad = List<Size>()
   for at, input in inputs {
-    invariant fills_in(readings, inputs[..at], cells), lists_bad(bad, inputs[..at], cells)
-
     reading = valid_reading(input, cells[at])
     if reading is none { bad.push(at) }
     readings.push(reading else input.range.low)

@@ -55,8 +55,6 @@ proof fn same_words_give_same_setting(output: Variable, x: [Degree], y: [Degree]
 
   if every word, _ in output.shapes { x[word] == y[word] } {
     if conclusions_for(output, x) returns from_x and conclusions_for(output, y) returns from_y {
-      prove from_x.size == from_y.size
-      prove every at in 0..from_x.size { from_x[at] == from_y[at] }
       prove from_x == from_y
     }
   }

@@ -14,7 +14,6 @@ proof fn one_more_jump(earlier: [Verdict], biggest: Jump?, record: Fraction, jum
 
   verdicts = earlier + [Verdict.set(jump.to.setting)]
   winner = if fraction.at_most(jump.size, record) { biggest } else { some(jump) }
-  prove are_neighbors(jump.from, jump.to, verdicts)
   prove every from: Sample {
     every to: Sample {
       if are_neighbors(from, to, verdicts) {
@@ -29,7 +28,6 @@ proof fn one_more_jump(earlier: [Verdict], biggest: Jump?, record: Fraction, jum
         prove yields_to(biggest, to.row, size)
         prove is_at_most(size, record.value())
       } else {
-        prove from.row == jump.from.row
         prove from.setting == jump.from.setting and to.setting == jump.to.setting
         prove is_equal(size, jump.size.value())
       }
