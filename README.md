@@ -1,6 +1,6 @@
 # Mixing Rules in Shades
 
-`shades` blends operators' loosely worded mixing advice into stirrer settings. It shows how strongly each rule applied, and finds the conditions that no rule covers.
+`shades` blends operators' loosely worded mixing advice into stirrer settings. It shows how strongly each rule applied, finds the conditions that no rule covers, and tries the rules on past batches.
 
 Build it with `stet build`, which writes tmp/main.
 
@@ -38,11 +38,48 @@ You can pass a sample to `advise`. Put `--` before it if an input's name begins 
 
 Dozens of inputs usually take under a second. But every gap is listed, and when many rules tie many inputs together, both the rows and the time can multiply with each input. With 12 inputs, 40 random rules gave over 100,000 rows in 3 seconds, and with 20 or more, a search may be too long to wait for.
 
+## Replay a batch log
+
+    $ tmp/main replay examples/paint.rules examples/paint.csv
+    time,stirring,stirring why
+    08:00,2.44,loosen at 3/5
+    08:05,20.00,loosen at 1/150
+    08:10,,no rule applies
+    08:15,,bad reading: batch surface
+    08:20,-40.00,rescue at 1/1500
+    08:25,-11.93,calm hold at 1/2
+
+The log is UTF-8 CSV with a heading row. Quoted cells, CRLF and a leading byte-order mark are accepted, and empty lines are skipped. The first column is a label, which is copied. Later columns are matched to inputs by exact name, in any order, and the rest are ignored. Spaces around a name or a reading don't count. A log is refused, with a place such as `log.csv:4`, for a missing or repeated input column, broken quotes, a row with too few or too many cells, a control character in the first column, or no rows. Mistakes in the rules are reported first.
+
+Each output has its setting, rounded as by `advise`, and the strongest rule about it. Tied rules are all listed, by name.
+
+A reading that's empty, not a plain decimal or out of range is bad, and costs only what depends on it. In that row a rule is unknown if it tests that input, or a word that an unknown rule concludes, whatever the other readings are. An output gets no setting if an unknown rule concludes any of its words, and the bad inputs that it depends on are listed.
+
+    $ tmp/main replay examples/paint.rules examples/paint.csv --summary
+    Outputs
+      output    set  no rule  bad reading  biggest jump
+      stirring  4    1        1            20.00 at 08:05 to -40.00 at 08:20
+
+    Rules
+      rule    applied  unknown  peak
+      calm    2        1        1/2 at 08:25
+      cool    1        1        3/10 at 08:00
+      hold    2        1        1/2 at 08:25
+      loosen  2        1        3/5 at 08:00
+      rescue  1        1        1/1500 at 08:20
+      skin    1        1        3/10 at 08:00
+
+The numbers count rows. The biggest jump is the largest exact difference, up or down, between a setting and the next, passing over rows with none. It's `none` if no two settings differ. A rule applied where its strength is known and above 0, and its peak is its greatest strength, or `never applied`. For a jump or a peak, the earliest wins a tie.
+
+Rows are shared among the cores. On four, a day's 86,400 rows took 2 to 7 seconds with these rules, and 8 to 12 with 10 inputs, 3 outputs and 100 rules.
+
+## Exit codes
+
 | Exit code | Meaning |
 |-|-|
-| 0 | Every output has a setting, or there are no gaps |
-| 1 | Some output has no setting, or there are gaps |
-| 2 | A mistake in the rules, the readings or the command line, or a file that can't be read |
+| 0 | Every output has a setting (in every row of a log), or there are no gaps |
+| 1 | Some output has no setting (in some row of a log), or there are gaps |
+| 2 | A mistake in the rules, the readings for `advise`, a log's layout or the command line, or a file that can't be read |
 | 3 | The output couldn't be written |
 
 ## Write rules
@@ -74,25 +111,30 @@ Outside comments, the invisible characters U+00AD, U+200B to U+200D, U+2060 to U
 
 ## What's proved and what's tested
 
-The proofs start from a rule file that has been read, and from readings that have been matched to their inputs. They're about runs that finish, and they rely on the claims of Stet's own libraries.
+The proofs start from a rule file that has been read, and from readings or a log's cells that have been matched to their inputs. They're about runs that finish, and they rely on the claims of Stet's own libraries.
 
 **Proved:**
 - **Numbers are exact.** That covers reading a decimal, adding, subtracting, multiplying and comparing, and rounding a setting. Fractions are in lowest terms, so equal values are always equal. Every degree of truth is from zero to one.
 - **Degrees follow the file.** An input's word is as true as its slopes say at the reading. A condition's strength follows the meanings above. Every other word is as true as the strongest rule that concludes it, and false if there's none.
 - **Rule order changes no degree, strength or setting,** and nor does repeating a rule. The proof takes the declarations to be the same, and in the same order.
-- **An output gets a setting just when a rule about it applies,** however weakly. Otherwise its row says that no rule applies.
+- **`advise` gives an output a setting just when a rule about it applies,** however weakly. Otherwise its row says that no rule applies.
 - **A setting is exactly the balance point** of its output's words, each cut off at its degree, with their overlap counted once. The proof takes the formulas for a trapezoid's area and moment as given.
 - **A setting lies within its declared range,** both exactly and as the rounded number in its row.
 - **A setting is printed finely enough.** It's rounded to at least two more places than any number in its output's declaration needs, with a tie going to the even digit, and rounding never moves it past one of those numbers.
 - **The gaps are right.** Readings within their ranges are in one of an output's gaps if `advise` would give it no setting, and otherwise in none. Each gap's sample is inside that gap, and within the ranges.
-- **Some mistakes never get through:** a reading or a slope outside its range, a word that falls before it has risen, a rule that concludes an input, and a test of a state's or an output's word that no rule concludes.
+- **A log's row gets what `advise` gives.** Each setting, each finding that no rule applies and each known strength is the one that `advise` works out from that row's readings, with any readings in place of the bad ones.
+- **A bad reading costs just what depends on it.** A cell is bad just when it isn't a plain decimal in its range. A rule is unknown, or an output is withheld, just when it depends on a bad input, directly or through chained rules. The output's list has just those inputs, in declared order.
+- **The summary's counts, biggest jumps and peaks are right for the rows that it's given,** with the earliest winning a tie, and each output's three counts add up to the number of those rows. That it's given each row of the log once, in order, is only tested.
+- **Some mistakes never get through:** a reading for `advise` or a slope outside its range, a word that falls before it has risen, a rule that concludes an input, and a test of a state's or an output's word that no rule concludes.
 
-**Checked on every run,** which stops rather than give a wrong answer: that each word is settled before a rule uses it, that sorted corners are in order, that an output with a true or partly true word has an area to balance, and that the gap search has an input left to try until it has its answer.
+**Checked on every run,** which stops rather than give a wrong answer: that each word is settled before a rule uses it, that sorted corners are in order, that an output with a true or partly true word has an area to balance, that the gap search has an input left to try until it has its answer, and that a replayed setting has no unknown rule.
 
 **Only tested:**
 - That the rules, shapes and readings are the ones that you wrote, that valid ones are accepted, that invisible characters and other mistakes are refused, and which mistake is reported.
 - The rest of what's printed, and the exit codes. That includes the exact count of a setting's places, the "exactly" fraction, the strengths and their order, the text of a gap's sample and limits, and that shuffling the rules changes none of it.
+- That a log's cells are matched to the right inputs, whatever the order of its columns, and that a broken log is refused at the right line.
+- The CSV and the tables that `replay` prints, including the labels and which rules are named as the strongest. Its settings are rounded by the proved code.
 - That gaps don't overlap, and that neighbors with the same limits on later inputs share a row.
 - That a run finishes, and passes the checks above.
 
-Drawn rule files go through both commands, and what they print is compared with a plain model in exact fractions, which shares no code with the program. The files have one to five inputs, chained rules, and corners that may be negative or have 15 decimal places. Other drawn files have 24 or more inputs and few gaps, which have to be found within a time limit.
+Drawn rule files go through all three commands, with drawn logs for `replay`, and what they print is compared with a plain model in exact fractions, which shares no code with the program. The files have one to five inputs, chained rules, and corners that may be negative or have 15 decimal places. Other drawn files have 24 or more inputs and few gaps, which have to be found within a time limit.
