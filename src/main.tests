@@ -504,6 +504,53 @@ test "a mistake in the rules is reported before one in the log" with scenarios {
   })
 }
 
+// This takes up lines 1 to 3.
+const gauge = """
+  input level from 0 to 10
+    low: falls from 0 to 10
+    high: rises from 0 to 10
+  """
+
+fn speed_rules(step: Str) -> Text {
+  """
+    {gauge}
+    output speed in rpm from 0 to 20 in steps of {step}
+      slow: rises from 0 to 1, falls from 9 to 10
+      fast: rises from 10 to 11, falls from 19 to 20
+    rule ease: if level is low then speed is slow
+    """
+}
+
+test "every command refuses a wrong step, with its line" with scenarios {
+  command = each("advise a.rules level=3", "gaps a.rules", "replay a.rules log.csv")
+  with_tool(() => {
+    write_file("log.csv", "time,level\nt1,3\n")
+    write_file("a.rules", speed_rules("0"))
+    expect run_command(command) == refused("a.rules:4: a step has to be above zero")
+    write_file("a.rules", speed_rules("25").replace("from 0 to 20", "from 1 to 20"))
+    expect run_command(command)
+      == refused("a.rules:4: no multiple of 25 is in the range, which is 1 to 20")
+    stepped_input =
+      speed_rules("5").replace("level from 0 to 10", "level from 0 to 10 in steps of 1")
+    write_file("a.rules", "# The gauge.\n{stepped_input}")
+    expect run_command(command)
+      == refused("a.rules:2: expected the end of the line, but found `in`")
+  })
+}
+
+test "a step changes no gap" with scenarios {
+  expected = """
+    No rule applies to speed in these conditions:
+      sample    stands for
+      level=10  level = 10
+
+    """
+  with_tool(() => {
+    write_file("a.rules", speed_rules("5"))
+    expect run_command("gaps a.rules") == CommandResult { exit_code: 1, stdout: expected }
+  })
+}
+
 test "lost output has its own exit code" with scenarios {
   with_tool(() => {
     write_file("log.csv", paint_log)

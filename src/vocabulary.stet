@@ -1,5 +1,6 @@
 // The variables that a rule file declares, and their words.
 import ./decimals
+import ./dial { Dial }
 import ./fraction { Fraction }
 import ./range { Range }
 import ./shape { Shape }
@@ -14,8 +15,15 @@ pub Word is Shown {
   fn text(self) -> Text { "{@variable} is {@name}" }
 }
 
-// An input or an output. `shapes` has each of its words, by number.
-pub data Variable { name: Text, unit: Text?, range: Range, shapes: Map<Size, Shape> }
+// An input or an output. `shapes` has each of its words, by number. Only an output that's declared
+// with a step has a dial.
+pub data Variable {
+  name: Text,
+  unit: Text?,
+  range: Range,
+  dial: Dial? = none,
+  shapes: Map<Size, Shape>,
+}
 
 // Whether the number is an end of the variable's range, or of one of its words' slopes.
 pub spec fn Variable.declares(self, number: Fraction) -> Bool {
@@ -110,6 +118,8 @@ fn Vocabulary.read_variable(
 
   unit = if heading.eat("in") { some(heading.name("a unit")) } else { none }
   range = read_range(edit heading)
+  has_step = role is :output and heading.eat("in")
+  dial = if has_step { some(read_dial(edit heading, range)) } else { none }
   heading.end()
 
   var shapes = Map<Size, Shape>()
@@ -125,7 +135,7 @@ fn Vocabulary.read_variable(
     shapes[number] = shape
   }
 
-  Variable { name, unit, range, shapes }
+  Variable { name, unit, range, dial, shapes }
 }
 
 fn Vocabulary.add_word(edit self, role: Role, variable: Str, edit line: Tokens) -> Size {
@@ -149,6 +159,16 @@ fn read_range(edit tokens: Tokens) -> Range {
   high = tokens.number()
   Range.of(low, high)
     else fail tokens.mistake("the number after `from` has to be below the one after `to`")
+}
+
+fn read_dial(edit tokens: Tokens, range: Range) -> Dial {
+  tokens.keyword("steps")
+  tokens.keyword("of")
+  step = tokens.number()
+  if step.sign() <= 0 { fail tokens.mistake("a step has to be above zero") }
+  Dial.of(step, range) else fail tokens.mistake(
+    "no multiple of {decimals.exact(step)} is in the range, which is {range}"
+  )
 }
 
 fn read_shape(edit tokens: Tokens) -> Shape {

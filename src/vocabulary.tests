@@ -1,4 +1,4 @@
-import ./helpers { span }
+import ./helpers { ratio, span }
 import ./tokens { split_lines }
 
 fn declared(role: Role, source: Str) -> Vocabulary {
@@ -54,6 +54,45 @@ test "a wrong heading is refused" {
     == "1: expected the end of the line, but found `000`"
   expect refusal(:output, "not from 0 to 9\na") == "1: expected a name, but found `not`"
   expect refusal(:state, "x from 0 to 9\na") == "1: expected the end of the line, but found `from`"
+}
+
+test "an output's heading may end with its step" {
+  unit = each("", "in rpm", "in steps")
+  output =
+    declared(:output, "x {unit} from 1 to 9 in steps of 2.50\na: rises from 1 to 9").outputs[0]
+  expect output.dial?.step == ratio(5, 2) and output.dial == Dial.of(ratio(5, 2), span(1, 9))
+}
+
+fn step_refusal(ending: Str) -> Text {
+  refusal(:output, "x from 1 to 9 {ending}\na: rises from 1 to 9")
+}
+
+test "a step is a plain decimal above zero" {
+  expect step_refusal("in steps of {each("0", "-0", "0.00", "-2")}")
+    == "1: a step has to be above zero"
+  bad = each(".5", "1e0", "1/2", "two")
+  expect step_refusal("in steps of {bad}") == "1: expected a number, but found `{bad}`"
+}
+
+test "a step is written one way" {
+  expect step_refusal("in steps of") == "1: expected a number, but the line ended"
+  expect step_refusal("in steps 2") == "1: expected `of`, but found `2`"
+  expect step_refusal("in step of 2") == "1: expected `steps`, but found `step`"
+  expect step_refusal("in steps of 2 rpm") == "1: expected the end of the line, but found `rpm`"
+  expect step_refusal("in steps of 2,5") == "1: expected the end of the line, but found `,`"
+  expect step_refusal("\nin steps of 2") == "2: expected `:`, but the line ended"
+}
+
+test "only an output can have a step" {
+  expected = "1: expected the end of the line, but found `in`"
+  expect refusal(:input, "x from 0 to 9 in steps of 1\na: rises from 1 to 9") == expected
+  expect refusal(:state, "x in steps of 1\na") == expected
+}
+
+test "a range has to hold a step" {
+  expect step_refusal("in steps of 9") == "accepted"
+  expect step_refusal("in steps of 9.01")
+    == "1: no multiple of 9.01 is in the range, which is 1 to 9"
 }
 
 test "a wrong word is refused" {
