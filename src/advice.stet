@@ -13,9 +13,12 @@ import ./vocabulary { Variable, Vocabulary, have_own_names }
 
 pub data BadReading { message: Text }
 
+// The value is what to set. It's the balance point itself, unless the output has a step.
+pub data Setting { value: Fraction, balance_point: Fraction }
+
 // There's a reading for each input, a degree for each word and a setting for each output, in the
 // order of their declarations. An output that no rule applies to has none as its setting.
-pub data Advice { readings: List<Fraction>, degrees: List<Degree>, settings: List<Fraction?> }
+pub data Advice { readings: List<Fraction>, degrees: List<Degree>, settings: List<Setting?> }
 
 // Reads arguments such as `batch=1200`, and returns a reading for each input.
 pub fn parse_readings(inputs: [Variable], arguments: [Text]) -> List<Fraction> {
@@ -165,30 +168,35 @@ pub spec fn some_rule_applies(rules: [Rule], output: Variable, degrees: [Degree]
 }
 
 // A setting is in its declared range, and there's none exactly when all of its words are false.
-pub spec fn is_sound(setting: Fraction?, output: Variable, degrees: [Degree]) -> Bool {
-  (if setting is some(value) { is_within(value, output.range) })
+pub spec fn is_sound(setting: Setting?, output: Variable, degrees: [Degree]) -> Bool {
+  (if setting is some(found) { is_within(found.value, output.range) })
     and (setting is none) == every word, _ in output.shapes {
       word < degrees.size and degrees[word].fraction.top() == 0
     }
 }
 
-// The setting is the balance point of the output's words that aren't false, each cut off at its
+// The setting's balance point is that of the output's words that aren't false, each cut off at its
 // degree.
-pub spec fn is_balanced(setting: Fraction, output: Variable, degrees: [Degree]) -> Bool {
+pub spec fn is_balanced(setting: Setting, output: Variable, degrees: [Degree]) -> Bool {
   conclusions = output.shapes.map((word, shape) => Conclusion {
     shape,
     support: degrees.get(word) else Degree.zero(),
   })
 
-  is_balance_point(setting, output.range, conclusions.filter(each => not each.support.is_zero()))
+  is_balance_point(
+    setting.balance_point,
+    output.range,
+    conclusions.filter(each => not each.support.is_zero()),
+  )
 }
 
-fn setting_for(output: Variable, degrees: [Degree]) -> Fraction? {
+fn setting_for(output: Variable, degrees: [Degree]) -> Setting? {
   proved require every _, shape in output.shapes { shape.fits(output.range) }
   claim is_sound(result, output, degrees)
   claim if result is some(setting) { is_balanced(setting, output, degrees) }
 
-  balance_point(output.range, conclusions_for(output, degrees))
+  point = try balance_point(output.range, conclusions_for(output, degrees))
+  Setting { value: output.dial?.nearest(point) else point, balance_point: point }
 }
 
 fn conclusions_for(output: Variable, degrees: [Degree]) -> List<Conclusion> {

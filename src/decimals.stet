@@ -101,7 +101,7 @@ pub fn exact(number: Fraction) -> Text {
 }
 
 // How many digits `exact` writes after the point.
-fn place_count(number: Fraction) -> Size {
+pub fn place_count(number: Fraction) -> Size {
   claim if is_decimal(number) { has_places(number, result) }
 
   text = exact(number)

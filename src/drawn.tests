@@ -27,7 +27,7 @@ test "strengths and settings match the model exactly" (seed: u64, input_count: I
     expect "{parsed.condition.strength(given.degrees)}" == "{model.truth(rule.premise, readings)}"
   }
 
-  expect given.settings.map(setting => setting.map(found => "{found}"))
+  expect given.settings.map(setting => setting.map(found => "{found.value}"))
     == model.of_kind(:output).map(output => model.setting(output, readings).map(exact => "{exact}"))
 }
 

@@ -2,7 +2,7 @@
 part proofs/replay
 
 import parallel
-import ./advice { Advice, BadReading, advise, belongs_to, follows_readings, follows_rules }
+import ./advice { Advice, BadReading, Setting, advise, belongs_to, follows_readings, follows_rules }
 import ./batch_log { Row }
 import ./decimals
 import ./degree { Degree, value_of }
@@ -109,9 +109,9 @@ fn withhold(book: Rulebook, sources: Sources, given: Advice, bad: [Size]) -> Out
   }
 }
 
-fn verdict_for(setting: Fraction?, take bad: List<Size>) -> Verdict {
+fn verdict_for(setting: Setting?, take bad: List<Size>) -> Verdict {
   if not bad.is_empty() { return :bad_reading(bad) }
-  if setting is some(value) { :set(value) } else { :no_rule }
+  if setting is some(found) { :set(found.value) } else { :no_rule }
 }
 
 // The rest is for claims.
@@ -184,7 +184,7 @@ spec fn Outcome.agrees_with(self, advised: Advice, book: Rulebook) -> Bool {
     }
     and every at, setting in advised.settings {
       match @verdicts[at] {
-        :set(value) => setting == value
+        :set(value) => setting?.value == value
         :no_rule => setting is none
         :bad_reading(_) => true
       }

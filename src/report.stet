@@ -3,7 +3,7 @@ part proofs/report
 
 import big
 import unicode
-import ./advice { Advice, is_sound }
+import ./advice { Advice, Setting, is_sound }
 import ./decimals
 import ./degree { Degree }
 import ./fraction { Fraction, at_most }
@@ -63,20 +63,22 @@ fn setting_rows(book: Rulebook, advice: Advice) -> List<List<Text>> {
   rows
 }
 
-fn setting_text(setting: Fraction?, output: Variable) -> Text {
-  proved require output.is_decimal(), if setting is some(value) { is_within(value, output.range) }
+fn setting_text(setting: Setting?, output: Variable) -> Text {
+  proved require output.is_decimal(),
+    if setting is some(found) { is_within(found.value, output.range) }
   claim tells_setting(result, setting, output)
 
-  value = setting else return "no setting, because no rule applies"
-  number = rounded_setting(value, output)
-  text = "{with_unit(number, output)} (exactly {value})"
+  found = setting else return "no setting, because no rule applies"
+  number = rounded_setting(found.value, output)
+  relation = if output.dial is none { "exactly" } else { "nearest step to" }
+  text = "{with_unit(number, output)} ({relation} {found.balance_point})"
   proof decimals.is_first_word(number, text)
   text
 }
 
 // The text begins with the setting as it's printed, or says that there's none.
-spec fn tells_setting(text: [u8], setting: Fraction?, output: Variable) -> Bool {
-  value = setting else return text == "no setting, because no rule applies"
+spec fn tells_setting(text: [u8], setting: Setting?, output: Variable) -> Bool {
+  value = setting?.value else return text == "no setting, because no rule applies"
   is_printed_setting(text.cut(' ').0, value, output)
 }
 
@@ -107,10 +109,15 @@ spec fn is_fine_enough(printed: Ratio, setting: Fraction, mark: Fraction) -> Boo
     and (if at_most(setting, mark) { is_at_most(printed, mark.value()) })
 }
 
-// With more places than any declared number has, rounding can't take a setting past one.
+// A multiple of a step needs no more places than the step does. Any other setting gets more than
+// any declared number has, so that rounding can't take it past one.
 pub fn rounded_setting(setting: Fraction, output: Variable) -> Text {
   proved require output.is_decimal(), is_within(setting, output.range)
   claim is_printed_setting(result, setting, output)
+
+  if output.dial is some(dial) {
+    return decimals.rounded(setting, decimals.place_count(dial.step))
+  }
 
   finest = output.place_count()
   number = decimals.rounded(setting, finest + 2)

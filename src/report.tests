@@ -1,3 +1,4 @@
+import ./dial { Dial }
 import ./helpers { degree_of, ratio, span }
 import ./range { Range, between }
 import ./shape { Shape }
@@ -14,6 +15,22 @@ fn output_with(range: Range, shapes: [Shape] = []) -> Variable {
 }
 
 expect rounded_setting(ratio(20, 7), output_with(span(-60, 60))) == "2.86"
+
+fn on_dial(setting: Fraction, step: Str) -> Text {
+  size = decimals.parse(step) else panic("a step is a decimal")
+  range = span(-100, 100)
+  output = output_with(range, [Shape { rise: Range.of(ratio(1, 10000), ratio(1, 1)) }])
+  rounded_setting(setting, Variable { ..output, dial: Dial.of(size, range) })
+}
+
+test "a stepped setting has just the places that its step needs" {
+  expect on_dial(ratio(55, 1), each("5", "5.00")) == "55"
+  expect on_dial(ratio(100, 1), "50") == "100"
+  expect on_dial(ratio(1, 2), "0.250") == "0.50"
+  expect on_dial(ratio(-5, 1), "2.5") == "-5.0"
+  expect on_dial(ratio(0, 1), "2.5") == "0.0"
+  expect on_dial(ratio(-7, 1), "0.{"0".repeat(29)}7") == "-7.{"0".repeat(30)}"
+}
 
 type Places = Int where 0 <= it <= 12
 
