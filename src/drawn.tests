@@ -8,6 +8,7 @@ import ./fraction { Fraction }
 import ./gaps
 import ./helpers { paint_rules }
 import ./model { InputCount, draw_model }
+import ./printout { squeezed }
 import ./report
 import ./rulebook
 import ./zones { Stretch }
@@ -29,6 +30,9 @@ test "strengths and settings match the model exactly" (seed: u64, input_count: I
 
   expect given.settings.map(setting => setting.map(found => "{found.value}"))
     == model.of_kind(:output).map(output => model.setting(output, readings).map(exact => "{exact}"))
+  expect given.settings.map(setting => setting.map(found => "{found.balance_point}"))
+    == model.of_kind(:output)
+      .map(output => model.balance_point(output, readings).map(exact => "{exact}"))
 }
 
 fn printed(source: Str, readings: [Number]) -> List<Text> {
@@ -44,6 +48,23 @@ test "shuffling the rules changes nothing that's printed" (seed: u64, input_coun
   model = draw_model(edit rng, input_count)
   readings = model.draw_readings(edit rng)
   expect printed(model.source(edit rng), readings) == printed(model.source(edit rng), readings)
+}
+
+test "taking away a step changes nothing that's printed but that output's setting" (
+  seed: u64,
+  input_count: InputCount,
+) {
+  var rng = random.new(seed)
+  var model = draw_model(edit rng, input_count)
+  readings = model.draw_readings(edit rng)
+  before = squeezed(printed(model.source(edit rng), readings).join("\n"))
+  outputs = model.of_kind(:output)
+  at = rng.below(outputs.size)
+  model.scales[outputs[at]].step = none
+  after = squeezed(printed(model.source(edit rng), readings).join("\n"))
+
+  // The settings come first, below their title.
+  expect before[..at + 1] == after[..at + 1] and before[at + 2..] == after[at + 2..]
 }
 
 fn holds(stretch: Stretch, point: Fraction) -> Bool {

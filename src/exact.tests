@@ -34,6 +34,10 @@ pub fn Number.over(self, other: Number) -> Number {
   reduced(@top.mul(other.bottom), @bottom.mul(other.top))
 }
 
+pub fn Number.floor(self) -> Number { reduced(quotient(@top, @bottom), Integer.from_int(1)) }
+
+pub fn Number.abs(self) -> Number { Number { ..self, top: @top.abs() } }
+
 pub fn Number.is_zero(self) -> Bool { @top.is_zero() }
 
 pub fn Number.is_below(self, other: Number) -> Bool {

@@ -7,8 +7,8 @@ import ./outline { Piece, Slope, centroid }
 pub type Kind = input | state | output
 
 // The first and last marks are the ends of the range. Corners are drawn from the marks, so that
-// they often coincide.
-pub data Scale { name: Text, kind: Kind, marks: List<Number> }
+// they often coincide. Only an output may have a step.
+pub data Scale { name: Text, kind: Kind, marks: List<Number>, step: Number? }
 
 // `scale` is the position of its variable.
 pub data Term { scale: Int, slopes: List<Slope> }
@@ -45,6 +45,21 @@ fn draw_marks(edit rng: random.Rng) -> List<Number> {
     if has_whole_ends and at == last_mark { return Number(units.ceil_div(per_one)) }
     Number(units, per_one)
   })
+}
+
+// No step is wider than the range, so one of its multiples is in there. A fine step often leaves a
+// balance point halfway between two, and a coarse one often has its nearest outside the range.
+fn draw_step(edit rng: random.Rng, marks: [Number]) -> Number {
+  width = marks[last_mark].minus(marks[0])
+  finest = marks.map(mark => mark.places()).max() else panic("there are marks")
+  steps: List<Number> = [
+    Number(1 + rng.below(2), 10.pow(finest)),
+    Number(25, 10.pow(rng.below(4))),
+    width.times(Number(1 + rng.below(100), 100)),
+    width,
+  ]
+  fitting = steps.filter(step => not width.is_below(step))
+  fitting[rng.below(fitting.size)]
 }
 
 fn draw_slopes(edit rng: random.Rng, marks: [Number]) -> List<Slope> {
@@ -88,7 +103,9 @@ pub fn draw_draft(edit rng: random.Rng, input_count: InputCount) -> Model {
   var scales = List<Scale>(), measured = List<Term>(), concluded = List<Term>()
   for scale, kind in kinds {
     marks = draw_marks(edit rng)
-    scales.push(Scale { name: "v{scale}", kind, marks })
+    has_step = kind is :output and rng.below(2) == 0
+    step = if has_step { some(draw_step(edit rng, marks)) } else { none }
+    scales.push(Scale { name: "v{scale}", kind, marks, step })
     terms =
       List.filled_by(1 + rng.below(3), _ => Term { scale, slopes: draw_slopes(edit rng, marks) })
     if kind is :input { measured.append(terms) } else { concluded.append(terms) }
@@ -178,6 +195,7 @@ fn Model.declaration(self, at: Int) -> Text {
     text += " from {scale.low().decimal()} to {scale.high().decimal()}"
   }
 
+  if scale.step is some(step) { text += " in steps of {step.decimal()}" }
   for word in @words_of(at) {
     text += "\n  word {word}"
     if not is_state { text += ": {@words[word].slopes.map(slope_text).join(", ")}" }
@@ -235,8 +253,23 @@ pub fn Model.is_covered(self, output: Int, readings: [Number]) -> Bool {
   )
 }
 
-// Each rule adds a piece of its own, even if another rule concludes the same word.
 pub fn Model.setting(self, output: Int, readings: [Number]) -> Number? {
+  point = try @balance_point(output, readings)
+  scale = @scales[output]
+  step = scale.step else return point
+  below = point.over(step).floor().times(step)
+  var near = [below, below.plus(step)].filter(
+    each => not each.is_below(scale.low()) and not scale.high().is_below(each)
+  )
+
+  // Sorts are stable, so the first one settles a tie in the second.
+  near.sort_with((a, b) => a.abs().is_below(b.abs()))
+  near.sort_with((a, b) => a.minus(point).abs().is_below(b.minus(point).abs()))
+  near[0]
+}
+
+// Each rule adds a piece of its own, even if another rule concludes the same word.
+pub fn Model.balance_point(self, output: Int, readings: [Number]) -> Number? {
   pieces = @rules.flat_map(
     rule => rule.conclusions
       .filter(word => @words[word].scale == output)

@@ -20,11 +20,15 @@ fn setting_line(model: Model, output: Int, readings: [Number]) -> Text {
   scale = model.scales[output]
   setting =
     model.setting(output, readings) else return "{scale.name} no setting, because no rule applies"
-  "{scale.name} {printed_setting(model, output, setting)} (exactly {setting})"
+  number = printed_setting(model, output, setting)
+  if scale.step is none { return "{scale.name} {number} (exactly {setting})" }
+  point = model.balance_point(output, readings) else panic("a setting has a balance point")
+  "{scale.name} {number} (nearest step to {point})"
 }
 
 pub fn printed_setting(model: Model, output: Int, setting: Number) -> Text {
   scale = model.scales[output]
+  if scale.step is some(step) { return setting.to_places(step.places()) }
   var finest = max(scale.low().places(), scale.high().places())
   for slope in model.words_of(output).flat_map(word => model.words[word].slopes) {
     finest = max(finest, max(slope.zero_at.places(), slope.one_at.places()))
