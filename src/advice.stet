@@ -4,6 +4,7 @@ part proofs/advice
 import ./balance { Conclusion, balance_point, is_balance_point }
 import ./decimals
 import ./degree { Degree, value_of }
+import ./dial { is_nearest_step }
 import ./fraction { Fraction }
 import ./inference { is_outcome, truth }
 import ./range { is_within }
@@ -72,7 +73,9 @@ pub fn advise(book: Rulebook, readings: [Fraction]) -> Advice {
   }
 
   claim every at, output in book.vocabulary.outputs {
-    if result.settings[at] is some(setting) { is_balanced(setting, output, result.degrees) }
+    if result.settings[at] is some(setting) {
+      is_balanced(setting, output, result.degrees) and follows_balance(setting, output)
+    }
   }
 
   // An output gets a setting if a rule about it applies, however weakly, and otherwise doesn't.
@@ -167,9 +170,10 @@ pub spec fn some_rule_applies(rules: [Rule], output: Variable, degrees: [Degree]
   }
 }
 
-// A setting is in its declared range, and there's none exactly when all of its words are false.
+// A setting is in its declared range and on any step, and there's none exactly when all of its
+// words are false.
 pub spec fn is_sound(setting: Setting?, output: Variable, degrees: [Degree]) -> Bool {
-  (if setting is some(found) { is_within(found.value, output.range) })
+  (if setting is some(found) { output.allows(found.value) })
     and (setting is none) == every word, _ in output.shapes {
       word < degrees.size and degrees[word].fraction.top() == 0
     }
@@ -190,10 +194,18 @@ pub spec fn is_balanced(setting: Setting, output: Variable, degrees: [Degree]) -
   )
 }
 
+// The value is the nearest step to the balance point, or that point itself if there's no step.
+pub spec fn follows_balance(setting: Setting, output: Variable) -> Bool {
+  dial = output.dial else return setting.value == setting.balance_point
+  is_nearest_step(setting.value, setting.balance_point, dial.step, output.range)
+}
+
 fn setting_for(output: Variable, degrees: [Degree]) -> Setting? {
   proved require every _, shape in output.shapes { shape.fits(output.range) }
+  proved require if output.dial is some(dial) { dial.fits(output.range) }
   claim is_sound(result, output, degrees)
   claim if result is some(setting) { is_balanced(setting, output, degrees) }
+  claim if result is some(setting) { follows_balance(setting, output) }
 
   point = try balance_point(output.range, conclusions_for(output, degrees))
   Setting { value: output.dial?.nearest(point) else point, balance_point: point }

@@ -25,6 +25,8 @@ pub spec fn Ratio.over(self, other: Ratio) -> Ratio {
   Ratio { top: @top * other.bottom, bottom: @bottom * other.top }
 }
 
+pub spec fn Ratio.abs(self) -> Ratio { Ratio { ..self, top: max(@top, -@top) } }
+
 pub spec fn complement(a: Ratio) -> Ratio { Ratio { top: a.bottom - a.top, bottom: a.bottom } }
 
 pub spec fn least(a: Ratio, b: Ratio) -> Ratio {
@@ -71,6 +73,11 @@ pub proof fn equals_multiply(a: Ratio, b: Ratio, c: Ratio, d: Ratio) {
 pub proof fn equals_divide(a: Ratio, b: Ratio, c: Ratio, d: Ratio) {
   require is_equal(a, c), is_equal(b, d)
   claim is_equal(a.over(b), c.over(d))
+}
+
+pub proof fn equals_abs(a: Ratio, b: Ratio) {
+  require a.bottom > 0, b.bottom > 0, is_equal(a, b)
+  claim is_equal(a.abs(), b.abs())
 }
 
 pub proof fn equals_compare(a: Ratio, b: Ratio, c: Ratio, d: Ratio) {

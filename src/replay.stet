@@ -8,7 +8,6 @@ import ./decimals
 import ./degree { Degree, value_of }
 import ./fraction { Fraction }
 import ./inference { Link, truth }
-import ./range { is_within }
 import ./ratio { is_at_most, is_equal }
 import ./rulebook { Rule, Rulebook }
 import ./sources { Inputs, Sources, is_traced, reaches }
@@ -147,7 +146,7 @@ spec fn lists_bad(bad: [Size], inputs: [Variable], cells: [Text]) -> Bool {
     }
 }
 
-// It has a place for each rule and each output, and each setting is within its range.
+// It has a place for each rule and each output, and each setting is one that its output allows.
 pub spec fn Outcome.fits(self, book: Rulebook) -> Bool {
   @strengths.size == book.rules.size
     and @verdicts.size == book.vocabulary.outputs.size
@@ -155,7 +154,7 @@ pub spec fn Outcome.fits(self, book: Rulebook) -> Bool {
 }
 
 pub spec fn Verdict.fits(self, output: Variable) -> Bool {
-  if self is :set(setting) { is_within(setting, output.range) }
+  if self is :set(setting) { output.allows(setting) }
 }
 
 // A rule is unknown, or an output has `bad_reading`, just when it depends on one of these inputs.

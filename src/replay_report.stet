@@ -1,7 +1,6 @@
 // Lays out what came of replaying a log.
 import ./batch_log { Row }
 import ./degree { Degree }
-import ./range { is_within }
 import ./replay { Outcome }
 import ./report { rounded_setting, section }
 import ./rulebook { Rulebook }
@@ -81,7 +80,7 @@ pub fn summary_report(book: Rulebook, rows: [Row], summary: Summary) -> Text {
 fn jump_text(biggest: Jump?, output: Variable, rows: [Row]) -> Text {
   proved require output.is_decimal(),
     if biggest is some(jump) {
-      is_within(jump.from.setting, output.range) and is_within(jump.to.setting, output.range)
+      output.allows(jump.from.setting) and output.allows(jump.to.setting)
     }
 
   jump = biggest else return "none"

@@ -6,10 +6,10 @@ import unicode
 import ./advice { Advice, Setting, is_sound }
 import ./decimals
 import ./degree { Degree }
+import ./dial { is_multiple, multiple_is_exact }
 import ./fraction { Fraction, at_most }
 import ./gaps { Gap, sample_of }
-import ./range { is_within }
-import ./ratio { Ratio, is_at_most }
+import ./ratio { Ratio, is_at_most, is_equal }
 import ./rulebook { Rulebook }
 import ./vocabulary { Variable }
 import ./zones { End, Stretch }
@@ -64,8 +64,7 @@ fn setting_rows(book: Rulebook, advice: Advice) -> List<List<Text>> {
 }
 
 fn setting_text(setting: Setting?, output: Variable) -> Text {
-  proved require output.is_decimal(),
-    if setting is some(found) { is_within(found.value, output.range) }
+  proved require output.is_decimal(), if setting is some(found) { output.allows(found.value) }
   claim tells_setting(result, setting, output)
 
   found = setting else return "no setting, because no rule applies"
@@ -82,16 +81,20 @@ spec fn tells_setting(text: [u8], setting: Setting?, output: Variable) -> Bool {
   is_printed_setting(text.cut(' ').0, value, output)
 }
 
-// The number is in the range, no more than 1/200 from the exact setting, and fine enough for each
-// number in the output's declaration.
+// The number is in the range, and no more than 1/200 from the exact setting. If there's a step,
+// it's the setting itself and a whole multiple. If not, it's fine enough for each declared number.
 spec fn is_printed_setting(number: [u8], setting: Fraction, output: Variable) -> Bool {
   printed = decimals.meaning(number) else return false
   error = printed.minus(setting.value())
   is_at_most(output.range.low.value(), printed)
     and is_at_most(printed, output.range.high.value())
     and -error.bottom <= 200 * error.top <= error.bottom
-    and every mark: Fraction {
-      if output.declares(mark) { is_fine_enough(printed, setting, mark) }
+    and if output.dial is some(dial) {
+      is_equal(printed, setting.value()) and is_multiple(setting, dial.step)
+    } else {
+      every mark: Fraction {
+        if output.declares(mark) { is_fine_enough(printed, setting, mark) }
+      }
     }
 }
 
@@ -112,11 +115,17 @@ spec fn is_fine_enough(printed: Ratio, setting: Fraction, mark: Fraction) -> Boo
 // A multiple of a step needs no more places than the step does. Any other setting gets more than
 // any declared number has, so that rounding can't take it past one.
 pub fn rounded_setting(setting: Fraction, output: Variable) -> Text {
-  proved require output.is_decimal(), is_within(setting, output.range)
+  proved require output.is_decimal(), output.allows(setting)
   claim is_printed_setting(result, setting, output)
 
   if output.dial is some(dial) {
-    return decimals.rounded(setting, decimals.place_count(dial.step))
+    places = decimals.place_count(dial.step)
+    number = decimals.rounded(setting, places)
+    proof if decimals.meaning(number) is some(printed) {
+      multiple_is_exact(printed, setting, dial.step, places)
+    }
+
+    return number
   }
 
   finest = output.place_count()

@@ -124,7 +124,7 @@ fn RuleTally.add(edit self, row: Size, strength: Degree?) {
 
 // The rest is for claims.
 
-// It has a tally for each output, and each setting so far is within its range.
+// It has a tally for each output, and each setting so far is one that the output allows.
 pub spec fn Summary.fits(self, book: Rulebook) -> Bool {
   @outputs.size == book.vocabulary.outputs.size and every at, output in book.vocabulary.outputs {
     every verdict in @outputs[at].verdicts { verdict.fits(output) }

@@ -1,8 +1,8 @@
 // The variables that a rule file declares, and their words.
 import ./decimals
-import ./dial { Dial }
+import ./dial { Dial, is_multiple }
 import ./fraction { Fraction }
-import ./range { Range }
+import ./range { Range, is_within }
 import ./shape { Shape }
 import ./tokens { Mistake, Tokens }
 
@@ -33,10 +33,17 @@ pub spec fn Variable.declares(self, number: Fraction) -> Bool {
 }
 
 pub spec fn Variable.is_decimal(self) -> Bool {
-  @range.is_decimal() and every _, shape in @shapes { shape.is_decimal() }
+  @range.is_decimal()
+    and (if @dial is some(dial) { decimals.is_decimal(dial.step) })
+    and every _, shape in @shapes { shape.is_decimal() }
 }
 
-// How many decimal places the finest number in the declaration needs.
+// Whether an output may be set to this: it's in the range, and a whole multiple of any step.
+pub spec fn Variable.allows(self, setting: Fraction) -> Bool {
+  is_within(setting, @range) and if @dial is some(dial) { is_multiple(setting, dial.step) }
+}
+
+// How many decimal places the finest end of the range or of a slope needs.
 pub fn Variable.place_count(self) -> Size {
   proved require @is_decimal()
   claim every number: Fraction {
@@ -69,11 +76,14 @@ pub spec fn have_own_names(variables: [Variable]) -> Bool {
   }
 }
 
-// Each of the variable's words is listed with this role, and has a shape that fits its range.
+// Each of the variable's words is listed with this role, and has a shape that fits its range. Only
+// an output has a dial, and that fits the range too.
 pub spec fn is_well_declared(variable: Variable, role: Role, words: [Word]) -> Bool {
-  variable.is_decimal() and every word, shape in variable.shapes {
-    word < words.size and words[word].role == role and shape.fits(variable.range)
-  }
+  variable.is_decimal()
+    and (if variable.dial is some(dial) { role is :output and dial.fits(variable.range) })
+    and every word, shape in variable.shapes {
+      word < words.size and words[word].role == role and shape.fits(variable.range)
+    }
 }
 
 pub fn Vocabulary.new() -> Vocabulary { Vocabulary {} }
@@ -162,6 +172,8 @@ fn read_range(edit tokens: Tokens) -> Range {
 }
 
 fn read_dial(edit tokens: Tokens, range: Range) -> Dial {
+  claim if succeeds { result.fits(range) and decimals.is_decimal(result.step) }
+
   tokens.keyword("steps")
   tokens.keyword("of")
   step = tokens.number()

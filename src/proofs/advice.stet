@@ -47,6 +47,8 @@ proof fn same_words_give_same_setting(output: Variable, x: [Degree], y: [Degree]
     word < x.size and word < y.size and shape.fits(output.range)
   }
 
+  require if output.dial is some(dial) { dial.fits(output.range) }
+
   claim if every word, _ in output.shapes { x[word] == y[word] } {
     if setting_for(output, x) returns from_x and setting_for(output, y) returns from_y {
       from_x == from_y
