@@ -239,6 +239,38 @@ pub proof fn rule_order_changes_no_advice(a: Rulebook, b: Rulebook, readings: [F
   }
 }
 
+// Take two files with the same inputs and rules, whatever steps their outputs have. They give the
+// same degrees, and so the same strengths. An output that both declare alike gets the same setting.
+pub proof fn steps_change_no_other_advice(
+  a: Rulebook,
+  b: Rulebook,
+  readings: [Fraction],
+  at: Size,
+) {
+  require identical(a.vocabulary.inputs, b.vocabulary.inputs),
+    a.vocabulary.words == b.vocabulary.words
+  require has_rules_of(a, b), has_rules_of(b, a), readings.size == a.vocabulary.inputs.size
+  require at < a.vocabulary.outputs.size, at < b.vocabulary.outputs.size
+  claim if advise(a, readings) returns from_a and advise(b, readings) returns from_b {
+    from_a.degrees == from_b.degrees
+      and if identical(a.vocabulary.outputs[at], b.vocabulary.outputs[at]) {
+        from_a.settings[at] == from_b.settings[at]
+      }
+  }
+
+  if advise(a, readings) returns from_a and advise(b, readings) returns from_b {
+    given = measure(a.vocabulary, readings)
+    same_inputs_measure_alike(
+      a.vocabulary,
+      b.vocabulary,
+      readings,
+      given,
+      measure(b.vocabulary, readings),
+    )
+    inference.rule_order_is_ignored(a.chain, b.chain, given, from_a.degrees, from_b.degrees)
+  }
+}
+
 // An output's setting depends only on the degrees of its own words.
 pub proof fn setting_follows_words(book: Rulebook, a: [Fraction], b: [Fraction], at: Size) {
   require a.size == book.vocabulary.inputs.size, b.size == a.size, at < book.vocabulary.outputs.size
