@@ -89,6 +89,17 @@ timeout 60 "$PROGRAM" replay tank.rules day.csv --summary > out || [ $? = 1 ]
 expect_line '  stirring  84959  0        1441         -16.67 at 0 to 16.67 at 1'
 expect_line '  speed  84959    1440     1 at 1'
 
+# The same day on a dial, whose steps are all that's printed.
+sed 's/from -40 to 40/& in steps of 2.5/' tank.rules > dial.rules
+timeout 60 "$PROGRAM" replay dial.rules day.csv > out || [ $? = 1 ]
+[ "$(cut -d, -f2 out | grep -cxE -- '0\.0|-?(2\.5|5\.0|7\.5|1[05]\.0|1[27]\.5)')" = 84959 ]
+expect_line '0,-17.5,ease at 1'
+
+# A step of 10^-2000, which gives 55/3 that many places.
+sed "s/^output y from 0 to 30/& in steps of 0.$(printf '%02000d' 1)/" chain.rules > fine.rules
+"$PROGRAM" advise fine.rules x=60 > out
+expect_line "  y  18.$(printf '%02000d' 0 | tr 0 3) (nearest step to 55/3)"
+
 # A bad reading is followed down the whole chain of 50,000.
 printf 't,x\na,60\nb,\n' > chain.csv
 "$PROGRAM" replay chain.rules chain.csv > out || [ $? = 1 ]
