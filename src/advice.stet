@@ -260,13 +260,6 @@ pub proof fn steps_change_no_other_advice(
 
   if advise(a, readings) returns from_a and advise(b, readings) returns from_b {
     given = measure(a.vocabulary, readings)
-    same_inputs_measure_alike(
-      a.vocabulary,
-      b.vocabulary,
-      readings,
-      given,
-      measure(b.vocabulary, readings),
-    )
     inference.rule_order_is_ignored(a.chain, b.chain, given, from_a.degrees, from_b.degrees)
   }
 }

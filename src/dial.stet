@@ -111,11 +111,5 @@ pub proof fn multiple_is_exact(written: Ratio, number: Fraction, step: Fraction,
 
   count = count_of(number, step)
   fraction.bottom_divides(number, count * step.top(), step.bottom())
-  division_is_unique(
-    written.bottom,
-    number.bottom(),
-    written.bottom / step.bottom() * (step.bottom() / number.bottom()),
-    0,
-  )
   decimals.rounding_keeps_order(written, number, places, number, places)
 }

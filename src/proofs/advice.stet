@@ -42,30 +42,6 @@ pub proof fn applying_rules_give_support(rules: [Rule], output: Variable, degree
     == any word, _ in output.shapes { word < degrees.size and degrees[word].fraction.top() > 0 }
 }
 
-proof fn same_inputs_measure_alike(
-  a: Vocabulary,
-  b: Vocabulary,
-  readings: [Fraction],
-  x: [Degree],
-  y: [Degree],
-) {
-  require identical(a.inputs, b.inputs), a.words.size == b.words.size
-  require is_measured(x, a, a.inputs, readings), is_measured(y, b, b.inputs, readings)
-  claim x == y
-
-  prove every at, input in a.inputs {
-    every word, shape in input.shapes { x[word] == y[word] }
-  } by {
-    prove is_equal(value_of(x[word]), shape.height(readings[at]))
-    prove is_equal(value_of(y[word]), shape.height(readings[at]))
-    fraction.equals_by_value(x[word].fraction, y[word].fraction)
-  }
-
-  prove every word in 0..x.size { x[word] == y[word] } by {
-    fraction.equals_by_value(x[word].fraction, y[word].fraction)
-  }
-}
-
 proof fn same_words_give_same_setting(output: Variable, x: [Degree], y: [Degree]) {
   require every word, shape in output.shapes {
     word < x.size and word < y.size and shape.fits(output.range)

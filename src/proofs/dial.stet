@@ -53,7 +53,6 @@ proof fn nearest_count_gives_nearest_step(
   (step, first, last) = (dial.step, dial.first.value(), dial.last.value())
   (top, bottom) = (point.top() * step.bottom(), point.bottom() * step.top())
   counts_span_range(setting, count, step, range, first, last)
-  product_is_multiple(setting.top() * step.bottom(), setting.bottom() * step.top(), count)
   prove every other: Fraction {
     if is_step_in(other, step, range) { is_no_worse(setting.value(), other.value(), point.value()) }
   } by {
@@ -71,11 +70,6 @@ proof fn nearest_count_gives_nearest_step(
       )
     }
   }
-}
-
-proof fn product_is_multiple(product: Int, factor: Int, count: Int) {
-  require factor > 0, product == count * factor
-  claim product % factor == 0
 }
 
 // The same as `is_no_worse`, for whole numbers and the point top / bottom.
@@ -99,6 +93,8 @@ proof fn counts_compare_like_steps(a: Int, b: Int, step: Fraction, point: Ratio)
   (at_a, at_b) = (times_step(a, step), times_step(b, step))
   (top, bottom) = (point.top * step.bottom(), point.bottom * step.top())
   prove at_a.minus(point).top == a * bottom - top and at_b.minus(point).top == b * bottom - top
+
+  // The distances from the point share a denominator, and so do those from zero.
   tops_compare(at_a.minus(point).abs(), at_b.minus(point).abs())
   tops_compare(at_a.abs(), at_b.abs())
   prove at_a.abs().top == unsigned(a) * step.top() and at_b.abs().top == unsigned(b) * step.top()
@@ -114,15 +110,8 @@ proof fn equals_are_no_worse(a: Ratio, b: Ratio, c: Ratio, d: Ratio, point: Rati
   require is_equal(a, c), is_equal(b, d), is_no_worse(c, d, point)
   claim is_no_worse(a, b, point)
 
-  ratio.equals_add(a, point, c, point)
-  ratio.equals_add(b, point, d, point)
   ratio.equals_abs(a.minus(point), c.minus(point))
   ratio.equals_abs(b.minus(point), d.minus(point))
   ratio.equals_abs(a, c)
   ratio.equals_abs(b, d)
-  (from_a, from_b) = (a.minus(point).abs(), b.minus(point).abs())
-  (from_c, from_d) = (c.minus(point).abs(), d.minus(point).abs())
-  ratio.equals_compare(from_a, from_b, from_c, from_d)
-  ratio.equals_compare(from_b, from_a, from_d, from_c)
-  ratio.equals_compare(a.abs(), b.abs(), c.abs(), d.abs())
 }
