@@ -23,9 +23,23 @@ Build it with `stet build`, which writes tmp/main.
       surface      11 mm    3/5 barely foaming, 2/5 frothy
       temperature  41 °C    3/10 warm
 
-A setting has two more decimal places than the finest number in its output's declaration needs, counting the ends of its range and of all its words' slopes. So a dose whose word peaks at 0.002 is printed as `0.00200`.
+Unless its output has a step, a setting has two more decimal places than the finest number in its output's declaration needs, counting the ends of its range and of all its words' slopes. So a dose whose word peaks at 0.002 is printed as `0.00200`.
 
 Every input needs a reading within its range. An output that no rule applies to gets `no setting, because no rule applies`.
+
+## Give settings in a dial's steps
+
+An output's declaration may end with its step, which is a plain decimal above zero:
+
+    output stirring in rpm from -60 to 60 in steps of 2.5
+
+The steps are the whole multiples of that number, counted from zero. The setting is the step nearest to the exact balance point, and of two equally near, the one nearer to zero. It's printed with just the places that the step needs, so steps of 5 give `55`, and steps of 0.250 give `0.50`.
+
+    stirring  2.5 rpm (nearest step to 100/41)
+
+Only steps within the output's range count. So with `from 12 to 98 in steps of 5`, a balance point of 12.2 gives 15, and not 10. A range with no step in it is a mistake in the rules.
+
+Steps change no degree, strength or gap, and no other output's setting.
 
 ## Find what no rule covers
 
@@ -51,7 +65,7 @@ Dozens of inputs usually take under a second. But every gap is listed, and when 
 
 The log is UTF-8 CSV with a heading row. Quoted cells, CRLF and a leading byte-order mark are accepted, and empty lines are skipped. The first column is a label, which is copied. Later columns are matched to inputs by exact name, in any order, and the rest are ignored. Spaces around a name or a reading don't count. A log is refused, with a place such as `log.csv:4`, for a missing or repeated input column, broken quotes, a row with too few or too many cells, a control character in the first column, or no rows. Mistakes in the rules are reported first.
 
-Each output has its setting, rounded as by `advise`, and the strongest rule about it. Tied rules are all listed, by name.
+Each output has its setting, rounded or stepped as by `advise`, and the strongest rule about it. Tied rules are all listed, by name.
 
 A reading that's empty, not a plain decimal or out of range is bad, and costs only what depends on it. In that row a rule is unknown if it tests that input, or a word that an unknown rule concludes, whatever the other readings are. An output gets no setting if an unknown rule concludes any of its words, and the bad inputs that it depends on are listed.
 
@@ -69,7 +83,7 @@ A reading that's empty, not a plain decimal or out of range is bad, and costs on
       rescue  1        1        1/1500 at 08:20
       skin    1        1        3/10 at 08:00
 
-The numbers count rows. The biggest jump is the largest exact difference, up or down, between a setting and the next, passing over rows with none. It's `none` if no two settings differ. A rule applied where its strength is known and above 0, and its peak is its greatest strength, or `never applied`. For a jump or a peak, the earliest wins a tie.
+The numbers count rows. The biggest jump is the largest exact difference, up or down, between a setting and the next, passing over rows with none. With a step, it's between the stepped settings. It's `none` if no two settings differ. A rule applied where its strength is known and above 0, and its peak is its greatest strength, or `never applied`. For a jump or a peak, the earliest wins a tie.
 
 Rows are shared among the cores. On four, a day's 86,400 rows took 2 to 7 seconds with these rules, and 8 to 12 with 10 inputs, 3 outputs and 100 rules.
 
@@ -105,7 +119,7 @@ Rows are shared among the cores. On four, a day's 86,400 rows took 2 to 7 second
 - A rule's strength is the truth of its condition: `and` takes the weaker side, `or` the stronger, and `not` takes it from one. A `not` covers only the test or the parentheses right after it. Mixing `and` with `or` needs parentheses.
 - A rule can conclude several things, joined by `and`. A state's or an output's word is as true as the strongest rule that concludes it, and other rules can test it, though not in a circle.
 - Testing such a word, by `is` or `is not`, is a mistake unless some rule in the file concludes it. Any rule counts, above or below, even one that can never apply. A word that's never tested needs no rule.
-- Each word of an output is cut off at its degree. The setting is the balance point of the area that those shapes cover together.
+- Each word of an output is cut off at its degree. The setting is the balance point of the area that those shapes cover together, or the nearest step to it.
 
 Outside comments, the invisible characters U+00AD, U+200B to U+200D, U+2060 to U+2064 and U+FEFF are refused, except for a byte-order mark at the very start of the file. Other spellings that look alike are different names, such as one with a separately typed accent, or with an invisible character that isn't in this list.
 
@@ -118,23 +132,25 @@ The proofs start from a rule file that has been read, and from readings or a log
 - **Degrees follow the file.** An input's word is as true as its slopes say at the reading. A condition's strength follows the meanings above. Every other word is as true as the strongest rule that concludes it, and false if there's none.
 - **Rule order changes no degree, strength or setting,** and nor does repeating a rule. The proof takes the declarations to be the same, and in the same order.
 - **`advise` gives an output a setting just when a rule about it applies,** however weakly. Otherwise its row says that no rule applies.
-- **A setting is exactly the balance point** of its output's words, each cut off at its degree, with their overlap counted once. The proof takes the formulas for a trapezoid's area and moment as given.
+- **A setting with no step is exactly the balance point** of its output's words, each cut off at its degree, with their overlap counted once. The proof takes the formulas for a trapezoid's area and moment as given.
+- **A setting with a step is the step in its range that's nearest to that exact balance point,** with a tie going to the one nearer to zero. It's a whole multiple of the step, and the number that's printed is exactly that multiple.
+- **Steps change no degree or strength, and no other output's setting.** The proof takes two files with the same inputs, words and rules.
 - **A setting lies within its declared range,** both exactly and as the rounded number in its row.
-- **A setting is printed finely enough.** It's rounded to at least two more places than any number in its output's declaration needs, with a tie going to the even digit, and rounding never moves it past one of those numbers.
+- **A setting with no step is printed finely enough.** It's rounded to at least two more places than any number in its output's declaration needs, with a tie going to the even digit, and rounding never moves it past one of those numbers.
 - **The gaps are right.** Readings within their ranges are in one of an output's gaps if `advise` would give it no setting, and otherwise in none. Each gap's sample is inside that gap, and within the ranges.
 - **A log's row gets what `advise` gives.** Each setting, each finding that no rule applies and each known strength is the one that `advise` works out from that row's readings, with any readings in place of the bad ones.
 - **A bad reading costs just what depends on it.** A cell is bad just when it isn't a plain decimal in its range. A rule is unknown, or an output is withheld, just when it depends on a bad input, directly or through chained rules. The output's list has just those inputs, in declared order.
 - **The summary's counts, biggest jumps and peaks are right for the rows that it's given,** with the earliest winning a tie, and each output's three counts add up to the number of those rows. That it's given each row of the log once, in order, is only tested.
-- **Some mistakes never get through:** a reading for `advise` or a slope outside its range, a word that falls before it has risen, a rule that concludes an input, and a test of a state's or an output's word that no rule concludes.
+- **Some mistakes never get through:** a reading for `advise` or a slope outside its range, a word that falls before it has risen, a step that isn't above zero, has no multiple in its range or is on an input, a rule that concludes an input, and a test of a state's or an output's word that no rule concludes.
 
 **Checked on every run,** which stops rather than give a wrong answer: that each word is settled before a rule uses it, that sorted corners are in order, that an output with a true or partly true word has an area to balance, that the gap search has an input left to try until it has its answer, and that a replayed setting has no unknown rule.
 
 **Only tested:**
-- That the rules, shapes and readings are the ones that you wrote, that valid ones are accepted, that invisible characters and other mistakes are refused, and which mistake is reported.
-- The rest of what's printed, and the exit codes. That includes the exact count of a setting's places, the "exactly" fraction, the strengths and their order, the text of a gap's sample and limits, and that shuffling the rules changes none of it.
+- That the rules, shapes, steps and readings are the ones that you wrote, that valid ones are accepted, that invisible characters and other mistakes are refused, and which mistake is reported.
+- The rest of what's printed, and the exit codes. That includes the exact count of a setting's places, that zero has no minus sign, the fraction after "exactly" or "nearest step to", the strengths and their order, the text of a gap's sample and limits, and that neither shuffling the rules nor another output's step changes any of it.
 - That a log's cells are matched to the right inputs, whatever the order of its columns, and that a broken log is refused at the right line.
-- The CSV and the tables that `replay` prints, including the labels and which rules are named as the strongest. Its settings are rounded by the proved code.
+- The CSV and the tables that `replay` prints, including the labels and which rules are named as the strongest. Its settings are stepped and rounded by the proved code.
 - That gaps don't overlap, and that neighbors with the same limits on later inputs share a row.
 - That a run finishes, and passes the checks above.
 
-Drawn rule files go through all three commands, with drawn logs for `replay`, and what they print is compared with a plain model in exact fractions, which shares no code with the program. The files have one to five inputs, chained rules, and corners that may be negative or have 15 decimal places. Other drawn files have 24 or more inputs and few gaps, which have to be found within a time limit.
+Drawn rule files go through all three commands, with drawn logs for `replay`, and what they print is compared with a plain model in exact fractions, which shares no code with the program. The files have one to five inputs, chained rules, outputs with and without steps, and corners that may be negative or have 15 decimal places. Other drawn files have 24 or more inputs and few gaps, which have to be found within a time limit.
