@@ -141,12 +141,12 @@ The proofs start from a rule file that has been read, and from readings or a log
 - **A log's row gets what `advise` gives.** Each setting, each finding that no rule applies and each known strength is the one that `advise` works out from that row's readings, with any readings in place of the bad ones.
 - **A bad reading costs just what depends on it.** A cell is bad just when it isn't a plain decimal in its range. A rule is unknown, or an output is withheld, just when it depends on a bad input, directly or through chained rules. The output's list has just those inputs, in declared order.
 - **The summary's counts, biggest jumps and peaks are right for the rows that it's given,** with the earliest winning a tie, and each output's three counts add up to the number of those rows. That it's given each row of the log once, in order, is only tested.
-- **Some mistakes never get through:** a reading for `advise` or a slope outside its range, a word that falls before it has risen, a step that isn't above zero, has no multiple in its range or is on an input, a rule that concludes an input, and a test of a state's or an output's word that no rule concludes.
+- **Some mistakes never get through:** a reading for `advise` or a slope outside its range, a word that falls before it has risen, a rule that concludes an input, and a test of a state's or an output's word that no rule concludes.
 
 **Checked on every run,** which stops rather than give a wrong answer: that each word is settled before a rule uses it, that sorted corners are in order, that an output with a true or partly true word has an area to balance, that the gap search has an input left to try until it has its answer, and that a replayed setting has no unknown rule.
 
 **Only tested:**
-- That the rules, shapes, steps and readings are the ones that you wrote, that valid ones are accepted, that invisible characters and other mistakes are refused, and which mistake is reported.
+- That the rules, shapes, steps and readings are the ones that you wrote, that valid ones are accepted, that invisible characters, wrong steps and other mistakes are refused, and which mistake is reported.
 - The rest of what's printed, and the exit codes. That includes the exact count of a setting's places, that zero has no minus sign, the fraction after "exactly" or "nearest step to", the strengths and their order, the text of a gap's sample and limits, and that neither shuffling the rules nor another output's step changes any of it.
 - That a log's cells are matched to the right inputs, whatever the order of its columns, and that a broken log is refused at the right line.
 - The CSV and the tables that `replay` prints, including the labels and which rules are named as the strongest. Its settings are stepped and rounded by the proved code.
