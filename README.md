@@ -125,32 +125,40 @@ Outside comments, the invisible characters U+00AD, U+200B to U+200D, U+2060 to U
 
 ## What's proved and what's tested
 
-The proofs start from a rule file that has been read, and from readings or a log's cells that have been matched to their inputs. They're about runs that finish, and they rely on the claims of Stet's own libraries.
+The proofs cover working out the answers. Reading your files, matching readings to inputs and most of the printing are only tested, as listed below. The proofs are about runs that finish, and they rely on the claims of Stet's own libraries.
 
 **Proved:**
-- **Numbers are exact.** That covers reading a decimal, adding, subtracting, multiplying and comparing, and rounding a setting. Fractions are in lowest terms, so equal values are always equal. Every degree of truth is from zero to one.
+- **Numbers are exact.** That covers reading a decimal, adding, subtracting, multiplying and comparing, and rounding a setting. Fractions are in lowest terms. Every degree of truth is from zero to one.
 - **Degrees follow the file.** An input's word is as true as its slopes say at the reading. A condition's strength follows the meanings above. Every other word is as true as the strongest rule that concludes it, and false if there's none.
-- **Rule order changes no degree, strength or setting,** and nor does repeating a rule. The proof takes the declarations to be the same, and in the same order.
+- **Rule order changes no degree, strength or setting,** and nor does repeating a rule under another name. The proof doesn't cover reordering the declarations.
 - **`advise` gives an output a setting just when a rule about it applies,** however weakly. Otherwise its row says that no rule applies.
 - **A setting with no step is exactly the balance point** of its output's words, each cut off at its degree, with their overlap counted once. The proof takes the formulas for a trapezoid's area and moment as given.
 - **A setting with a step is the step in its range that's nearest to that exact balance point,** with a tie going to the one nearer to zero. It's a whole multiple of the step, and the number that's printed is exactly that multiple.
-- **Steps change no degree or strength, and no other output's setting.** The proof takes two files with the same inputs, words and rules.
-- **A setting lies within its declared range,** both exactly and as the rounded number in its row.
+- **Steps change no degree or strength, and no other output's setting.**
+- **A setting lies within its declared range,** both exactly and once it's rounded for printing.
 - **A setting with no step is printed finely enough.** It's rounded to at least two more places than any number in its output's declaration needs, with a tie going to the even digit, and rounding never moves it past one of those numbers.
 - **The gaps are right.** Readings within their ranges are in one of an output's gaps if `advise` would give it no setting, and otherwise in none. Each gap's sample is inside that gap, and within the ranges.
-- **A log's row gets what `advise` gives.** Each setting, each finding that no rule applies and each known strength is the one that `advise` works out from that row's readings, with any readings in place of the bad ones.
-- **A bad reading costs just what depends on it.** A cell is bad just when it isn't a plain decimal in its range. A rule is unknown, or an output is withheld, just when it depends on a bad input, directly or through chained rules. The output's list has just those inputs, in declared order.
-- **The summary's counts, biggest jumps and peaks are right for the rows that it's given,** with the earliest winning a tie, and each output's three counts add up to the number of those rows. That it's given each row of the log once, in order, is only tested.
-- **Some mistakes never get through:** a reading for `advise` or a slope outside its range, a word that falls before it has risen, a rule that concludes an input, and a test of a state's or an output's word that no rule concludes.
+- **Replaying one row gives what `advise` gives** for its readings: the same settings, the same strengths, and the same outputs with no rule. With bad readings, whatever isn't withheld is the same with any readings in their place.
+- **A bad reading costs just what depends on it.** A cell is bad just when it isn't a plain decimal in its range. A rule is unknown, or an output is withheld, just when it depends on a bad input, directly or through chained rules. A withheld output lists just the bad inputs that it depends on, in declared order.
+- **The summary's counts, biggest jumps and peaks are right for the rows that it's given,** with the earliest winning a tie, and each output's three counts add up to the number of those rows.
+- **No advice is worked out from these mistakes:** a reading outside its range, a slope outside its range, a word that falls before it has risen, a rule that concludes an input, or a test of a state's or an output's word that no rule concludes.
 
-**Checked on every run,** which stops rather than give a wrong answer: that each word is settled before a rule uses it, that sorted corners are in order, that an output with a true or partly true word has an area to balance, that the gap search has an input left to try until it has its answer, and that a replayed setting has no unknown rule.
+**Checked on every run.** The program stops, rather than give a wrong answer, unless:
+- each word's degree is final before a rule uses it
+- the ends of the words' slopes have been sorted in order
+- an output that a rule applies to has an area to balance
+- the search for gaps has its answer by the time it has tried every input
+- every rule behind a replayed setting is known
 
 **Only tested:**
-- That the rules, shapes, steps and readings are the ones that you wrote, that valid ones are accepted, that invisible characters, wrong steps and other mistakes are refused, and which mistake is reported.
-- The rest of what's printed, and the exit codes. That includes the exact count of a setting's places, that zero has no minus sign, the fraction after "exactly" or "nearest step to", the strengths and their order, the text of a gap's sample and limits, and that neither shuffling the rules nor another output's step changes any of it.
+- That the rules, shapes, steps and readings are the ones that you wrote, and that valid ones are accepted.
+- That each mistake is refused, including an invisible character or a wrong step, and which one is reported.
+- The rest of what's printed, and the exit codes. That includes the exact count of a setting's places, that zero has no minus sign, the fraction after "exactly" or "nearest step to", the strengths and their order, and the text of a gap's sample and limits.
+- That shuffling the rules changes nothing that's printed, and that a step changes only its own output's settings and biggest jump.
 - That a log's cells are matched to the right inputs, whatever the order of its columns, and that a broken log is refused at the right line.
+- That each row of a log is replayed once and in order, and that its answers go with its own label. Both the CSV and the summary rely on this.
 - The CSV and the tables that `replay` prints, including the labels and which rules are named as the strongest. Its settings are stepped and rounded by the proved code.
-- That gaps don't overlap, and that neighbors with the same limits on later inputs share a row.
+- That gaps don't overlap, and that neighboring gaps are joined if their limits on the inputs declared later are the same.
 - That a run finishes, and passes the checks above.
 
 Drawn rule files go through all three commands, with drawn logs for `replay`, and what they print is compared with a plain model in exact fractions, which shares no code with the program. The files have one to five inputs, chained rules, outputs with and without steps, and corners that may be negative or have 15 decimal places. Other drawn files have 24 or more inputs and few gaps, which have to be found within a time limit.
