@@ -1,8 +1,7 @@
 # Notes
 
 ## Open questions about the spec
-- **What should happen when the nearest step is outside the output's range?** With `from 12 to 98 in steps of 5`, the step nearest to 12.2 is 10, which would break rule 3. For now the setting is the nearest step that's in the range, here 15, and `advise` still says `nearest step to 61/5`.
-- **What if no step is in the range,** as with `from 1 to 4 in steps of 5`? No answer could keep rules 3, 4 and 12, so for now that's a mistake in the rules, and every command refuses it at the output's line.
+None.
 
 ## Rules that must always hold
 1. Every degree of truth is an exact fraction from zero to one.
@@ -35,8 +34,8 @@
 - A chained rule gets the degree that the earlier rules reached, and not a balance point. A word whose rules don't apply has degree 0, so `is not` is then fully true.
 - Rules that agree don't add up: a conclusion is as true as its strongest rule. Each rule is still shown with its own strength.
 - An output's range bounds only that output, whether it stands for a speed or a change of speed. The program doesn't know the stirrer's present speed.
-- A step comes last on the first line of an output's declaration. The ends of the range needn't be steps, and one step in the range is enough. `steps` and `of` can still be used as names.
-- A setting with a step always has the places that the step needs, so steps of 2.5 give `5.0` and `0.0`. `advise` says `nearest step to` even if the balance point is on a step.
+- A step comes last on the first line of an output's declaration. The ends of the range needn't be steps, and one step in the range is enough. With none, every command refuses the file at the output's line. `steps` and `of` can still be used as names.
+- A setting with a step always has the places that the step needs, so steps of 2.5 give `5.0` and `0.0`. `advise` says `nearest step to` even if the balance point is on a step, or a step outside the range is nearer.
 - A setting with no step is printed with two more decimal places than the finest number in its output's declaration needs. That counts the ends of the range and of every word's slopes, whether or not the word applies. Trailing zeros don't count, and a tie rounds to the even digit.
 - Rules are listed strongest first, and then by name. A bar rounds up, so it's empty only for a strength of 0.
 - Coverage is judged for each output alone. A rule that only concludes a state covers nothing.
