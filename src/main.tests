@@ -219,6 +219,22 @@ test "both commands refuse a file whose rule was forgotten" with scenarios {
   })
 }
 
+const paint_commands: List<Text> = [
+  "advise paint.rules batch=1500 surface=5 temperature=60",
+  "gaps paint.rules",
+  "replay paint.rules log.csv",
+  "replay paint.rules log.csv --summary",
+]
+
+test "every command refuses a file that has lost the rule that acts on a state" with scenarios {
+  rules = paint_rules().lines().filter(line => not line.starts_with("rule cool:")).join("\n")
+  with_tool(() => {
+    write_file("paint.rules", rules)
+    write_file("log.csv", paint_log)
+    expect run_command(each(paint_commands)) == refused("paint.rules:33: no rule tests `skinning`")
+  })
+}
+
 // This takes up lines 1 to 8. No test has a rule about `risk is low`, which needs none.
 const tank = """
   input batch in cP from 0 to 2000
