@@ -772,18 +772,23 @@ test "advise prints what the model expects" (seed: u64, input_count: InputCount)
   })
 }
 
-fn first_forgotten(model: Model, source: Str) -> Text? {
+fn first_broken_chain(model: Model, source: Str) -> Text? {
+  var forgotten = List<Text>(), ignored = List<Text>()
   for index, line in source.lines() {
     rule = model.rules.first_where(each => line.starts_with("rule {each.name}:")) else continue
-    if model.forgotten_words(rule.premise).first() is some(word) {
-      return "{index + 1}: no rule concludes `{model.word_text(word)}`"
+    for word in model.forgotten_words(rule.premise) {
+      forgotten.push("{index + 1}: no rule concludes `{model.word_text(word)}`")
+    }
+
+    for state in model.ignored_states(rule) {
+      ignored.push("{index + 1}: no rule tests `{model.scales[state].name}`")
     }
   }
 
-  none
+  forgotten.first() else ignored.first()
 }
 
-test "a file is refused just when it tests a word that no rule concludes, and the first is named" (
+test "a file is refused just when a chain lacks either half, and the first is named" (
   seed: u64,
   input_count: InputCount,
 ) with scenarios {
@@ -796,7 +801,7 @@ test "a file is refused just when it tests a word that no rule concludes, and th
     write_file("drawn.rules", source)
     for command in ["advise drawn.rules {arguments.join(" ")}", "gaps drawn.rules"] {
       result = run_command(command)
-      if first_forgotten(model, source) is some(mistake) {
+      if first_broken_chain(model, source) is some(mistake) {
         expect result == refused("drawn.rules:{mistake}")
       } else {
         expect result.stderr == "" and not result.stdout.is_empty()

@@ -92,10 +92,25 @@ pub fn draw_model(edit rng: random.Rng, input_count: InputCount) -> Model {
     model.rules.push(ModelRule { name: "r{model.rules.size}", premise, conclusions: [word] })
   }
 
+  for state in Set.of(model.rules.flat_map(rule => model.ignored_states(rule))) {
+    model.act_on(edit rng, state)
+  }
+
   model
 }
 
-// Draws a file whose only mistake, if it has one, is to test words that no rule concludes.
+// Adds a rule that tests the state. It concludes a new word, so that it can't close a circle.
+fn Model.act_on(edit self, edit rng: random.Rng, state: Int) {
+  concluded = @words_of(state).filter(word => @rules.any(rule => rule.conclusions.has(word)))
+  premise = Premise.word(concluded[rng.below(concluded.size)])
+  @rules.push(ModelRule { name: "r{@rules.size}", premise, conclusions: [@words.size] })
+  outputs = @of_kind(:output)
+  scale = outputs[rng.below(outputs.size)]
+  @words.push(Term { scale, slopes: draw_slopes(edit rng, @scales[scale].marks) })
+}
+
+// Draws a file whose only mistakes, if it has any, are to test words that no rule concludes, and to
+// conclude states that no rule tests.
 pub fn draw_draft(edit rng: random.Rng, input_count: InputCount) -> Model {
   kinds = List.filled(input_count, Kind.input)
     + List.filled(rng.below(3), Kind.state)
@@ -161,6 +176,22 @@ pub fn Model.forgotten_words(self, premise: Premise) -> List<Int> {
     :word(word) => if @rules.any(rule => rule.conclusions.has(word)) { [] } else { [word] }
     :negated(inner) => @forgotten_words(inner)
     :all_of(parts) | :any_of(parts) => parts.flat_map(part => @forgotten_words(part))
+  }
+}
+
+// The states that a rule concludes and no rule tests, as they're written.
+pub fn Model.ignored_states(self, rule: ModelRule) -> List<Int> {
+  rule.conclusions
+    .map(word => @words[word].scale)
+    .filter(scale => @scales[scale].kind is :state)
+    .filter(state => not @rules.any(other => @is_about(other.premise, state)))
+}
+
+fn Model.is_about(self, premise: Premise, scale: Int) -> Bool {
+  match premise {
+    :word(word) => @words[word].scale == scale
+    :negated(inner) => @is_about(inner, scale)
+    :all_of(parts) | :any_of(parts) => parts.any(part => @is_about(part, scale))
   }
 }
 

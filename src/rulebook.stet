@@ -25,10 +25,26 @@ pub type Rulebook {
   claim every rule in @rules { concludes_no_input(rule, @vocabulary) }
   // No condition rests on a word that's false only because nothing could make it true.
   claim forgets_no_rule(@rules, @vocabulary)
+  // No state is worked out only to be ignored.
+  claim ignores_no_state(@rules, @vocabulary)
 
 spec fn forgets_no_rule(rules: [Rule], vocabulary: Vocabulary) -> Bool {
   every word, declared in vocabulary.words {
     if declared.role is not :input and is_tested(word, rules) { is_concluded(word, rules) }
+  }
+}
+
+spec fn ignores_no_state(rules: [Rule], vocabulary: Vocabulary) -> Bool {
+  every word, declared in vocabulary.words {
+    if declared.role is :state and is_concluded(word, rules) {
+      has_tested_word(declared.variable, rules, vocabulary)
+    }
+  }
+}
+
+spec fn has_tested_word(variable: Text, rules: [Rule], vocabulary: Vocabulary) -> Bool {
+  any word, declared in vocabulary.words {
+    declared.variable == variable and is_tested(word, rules)
   }
 }
 
