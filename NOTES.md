@@ -17,6 +17,7 @@ None.
 11. A log's summary agrees with its rows, and each output's three counts add up to the number of rows.
 12. If an output has a step, each of its settings is a whole multiple of that step, and is printed exactly.
 13. An output with no step gets the same answers whatever steps the other outputs have. Steps change no degree, no rule's strength and no gap.
+14. No advice and no list of gaps comes from a file that concludes a state that no rule tests, whatever the order of its rules.
 
 ## Other rules
 - Numbers are plain decimals of any length, such as `-12.5`. `1e3`, `1,000` and `.5` are refused.
@@ -29,7 +30,7 @@ None.
 - A file needs an output, each variable needs a word, and no two variables, rules or words of one variable share a name. A rule can't conclude an input.
 - A rule file is UTF-8, with no control characters but tabs and line ends. Only one mistake is reported, and a mistake in a declaration comes before one in a rule, wherever they are.
 - An invisible character of those that README.md lists is refused with its line and its code, such as `U+200B`. So is a second byte-order mark at the start of the file.
-- A word that's tested but never concluded is reported only if the file has no other mistake. The message names the file's first such test, and gives the line where its rule begins.
+- A word that's tested but never concluded is reported only if the file has no other mistake, apart from a state that no rule tests. The message names the file's first such test, and gives the line where its rule begins.
 - Parentheses and `not` nest up to 999 deep, which keeps the stack from overflowing.
 - A chained rule gets the degree that the earlier rules reached, and not a balance point. A word whose rules don't apply has degree 0, so `is not` is then fully true.
 - Rules that agree don't add up: a conclusion is as true as its strongest rule. Each rule is still shown with its own strength.

@@ -119,6 +119,7 @@ Rows are shared among the cores. On four, a day's 86,400 rows took 2 to 7 second
 - A rule's strength is the truth of its condition: `and` takes the weaker side, `or` the stronger, and `not` takes it from one. A `not` covers only the test or the parentheses right after it. Mixing `and` with `or` needs parentheses.
 - A rule can conclude several things, joined by `and`. A state's or an output's word is as true as the strongest rule that concludes it, and other rules can test it, though not in a circle.
 - Testing such a word, by `is` or `is not`, is a mistake unless some rule in the file concludes it. Any rule counts, above or below, even one that can never apply. A word that's never tested needs no rule.
+- Concluding a state is a mistake unless some rule tests one of its words. The message, such as ``no rule tests `skinning` ``, is for the file's first such conclusion, at the line where its rule begins, and every other mistake in the rules comes first. A state that no rule mentions is allowed. One tested word is enough, whatever the testing rule concludes. So a lost rule still goes unnoticed if another rule tests the same state, or if it wasn't part of a chain.
 - Each word of an output is cut off at its degree. The setting is the balance point of the area that those shapes cover together, or the nearest step to it.
 
 Outside comments, the invisible characters U+00AD, U+200B to U+200D, U+2060 to U+2064 and U+FEFF are refused, except for a byte-order mark at the very start of the file. Other spellings that look alike are different names, such as one with a separately typed accent, or with an invisible character that isn't in this list.
@@ -141,7 +142,7 @@ The proofs cover working out the answers. Reading your files, matching readings 
 - **Replaying one row gives what `advise` gives** for its readings: the same settings, the same strengths, and the same outputs with no rule. With bad readings, whatever isn't withheld is the same with any readings in their place.
 - **A bad reading costs just what depends on it.** A cell is bad just when it isn't a plain decimal in its range. A rule is unknown, or an output is withheld, just when it depends on a bad input, directly or through chained rules. A withheld output lists just the bad inputs that it depends on, in declared order.
 - **The summary's counts, biggest jumps and peaks are right for the rows that it's given,** with the earliest winning a tie, and each output's three counts add up to the number of those rows.
-- **No advice is worked out from these mistakes:** a reading outside its range, a slope outside its range, a word that falls before it has risen, a rule that concludes an input, or a test of a state's or an output's word that no rule concludes.
+- **No advice is worked out from these mistakes:** a reading outside its range, a slope outside its range, a word that falls before it has risen, a rule that concludes an input, a test of a state's or an output's word that no rule concludes, or a state that's concluded and has no tested word.
 
 **Checked on every run.** The program stops, rather than give a wrong answer, unless:
 - each word's degree is final before a rule uses it

@@ -439,7 +439,8 @@ test "the summary shows a rule that never applied, and an output that never jump
 }
 
 test "a bad reading that no output depends on leaves the exit code at 0" with scenarios {
-  rules = "{chained_rules}\nstate idle\n on\nrule idle: if spare is on then idle is on"
+  rules = chained_rules.replace("state risk", "state risk\n  idle")
+    + "\nrule idle: if spare is on then risk is idle"
   with_tool(() => {
     expect replayed(rules, "t,foam,heat,spare\na,20,50,", each("", "--summary")).exit_code == 0
   })

@@ -113,8 +113,9 @@ fn Rulebook.new(take vocabulary: Vocabulary, take rules: List<Rule>) -> Rulebook
     fail explain_circle(vocabulary, rules, circle)
   }
 
-  // This comes last, because any other mistake is reported ahead of it.
+  // These come last, because any other mistake is reported ahead of them.
   check_none_forgotten(vocabulary, rules)
+  check_none_ignored(vocabulary, rules)
   Rulebook { vocabulary, rules, chain }
 }
 
@@ -135,6 +136,38 @@ fn check_none_forgotten(vocabulary: Vocabulary, rules: [Rule]) {
       }
     }
   }
+}
+
+// Fails at the file's first conclusion of a state that has no tested word.
+fn check_none_ignored(vocabulary: Vocabulary, rules: [Rule]) {
+  claim if succeeds { ignores_no_state(rules, vocabulary) }
+
+  tested = tested_variables(vocabulary, rules)
+  for at, rule in rules {
+    invariant every word, declared in vocabulary.words {
+      if declared.role is :state and is_concluded(word, rules[..at]) {
+        tested.has(declared.variable)
+      }
+    }
+
+    for word in rule.conclusions {
+      declared = vocabulary.words[word]
+      if declared.role is :state and not tested.has(declared.variable) {
+        fail Mistake { line: rule.line, message: "no rule tests `{declared.variable}`" }
+      }
+    }
+  }
+}
+
+fn tested_variables(vocabulary: Vocabulary, rules: [Rule]) -> Set<Text> {
+  claim every name in result { has_tested_word(name, rules, vocabulary) }
+
+  var tested = Set<Text>()
+  for rule in rules {
+    for word in rule.condition.words() { tested.add(vocabulary.words[word].variable) }
+  }
+
+  tested
 }
 
 fn explain_circle(vocabulary: Vocabulary, rules: [Rule], circle: Circle) -> Mistake {

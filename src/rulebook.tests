@@ -12,7 +12,10 @@ const declarations = """
   """
 
 fn condition(text: Str) -> Condition {
-  support = "rule support: if x is low then s is on and s is off and y is less"
+  support = """
+    rule support: if x is low then s is on and s is off
+    rule act: if s is on then y is less
+    """
   parse("{declarations}\nrule r: if {text} then y is more\n{support}").rules[0].condition
 }
 
@@ -34,9 +37,13 @@ expect condition("not (x is low or s is on) and y is less")
   == :both(:negated(:either(:word(0), :word(2))), :word(4))
 
 test "a rule can span lines, conclude several words and come before its declarations" {
-  book = parse("rule r:\n if x is low\n then s is on\n and y is less and s is on\n{declarations}")
-  expect book.rules == [Rule { name: "r", line: 1, condition: :word(0), conclusions: [2, 4] }]
-  expect book.chain.links.size == 2
+  rule = "rule r:\n if x is low\n then s is on\n and y is less and s is on"
+  book = parse("{rule}\n{declarations}\nrule act: if s is on then y is more")
+  expect book.rules == [
+    Rule { name: "r", line: 1, condition: :word(0), conclusions: [2, 4] },
+    Rule { name: "act", line: 14, condition: :word(2), conclusions: [5] },
+  ]
+  expect book.chain.links.size == 3
 }
 
 test "a space that's pasted from a document is a space" {
@@ -114,6 +121,40 @@ test "any other mistake is reported ahead of a forgotten rule" {
   expect refusal("{forgets}\nrule b: if y is more then y is more")
     == "11: the rules go in a circle: `y is more` depends on `y is more`"
   expect refusal_of_file("state s\n on\n off\n{forgets}") == "0: no output is declared"
+}
+
+test "the first conclusion of an untested state is named, at the line where its rule begins" {
+  rules = """
+    rule z:
+      if x is low
+      then y is more and t is on and s is on
+    rule a: if x is low then s is off
+    state t
+      on
+    """
+  expect refusal(rules) == "10: no rule tests `t`"
+}
+
+test "a state needs only one tested word, and none if no rule concludes it" {
+  rules = """
+    rule a: if x is low then s is on
+    rule b: if x is not low then s is off
+    rule c: if {each("s is on", "s is not off", "not (x is low or s is on)")} then y is more
+    """
+  expect refusal(rules) == "accepted"
+  expect refusal("rule a: if x is low then y is more") == "accepted"
+}
+
+test "any other mistake is reported ahead of an untested state" {
+  ignored = "rule a: if x is low then s is on"
+  expect refusal("{ignored}\nrule b: if z is low then y is less") == "11: `z` isn't declared"
+  expect refusal("{ignored}\n{ignored}") == "11: there's already a rule named `a`"
+  expect refusal("{ignored}\nrule b: if y is more then y is more")
+    == "11: the rules go in a circle: `y is more` depends on `y is more`"
+  expect refusal("{ignored}\nrule b: if y is less then y is more")
+    == "11: no rule concludes `y is less`"
+  expect refusal_of_file("{declarations.cut_text("output").0}{ignored}")
+    == "0: no output is declared"
 }
 
 test "a condition can be long, but not endlessly deep" {
