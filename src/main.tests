@@ -512,6 +512,19 @@ test "a mistake in a log is refused with its place, and no row is printed" with 
   })
 }
 
+test "ditto marks are refused, and don't swallow a row" with scenarios {
+  log = """
+    time,note,batch,temperature,surface
+    a,",1500,20,45
+    b,",1500,20,5
+
+    """
+  with_tool(() => {
+    expect replayed(paint_rules(), log, each("", "--summary"))
+      == refused("log.csv:2: a quote isn't closed on its line, and may be a ditto mark")
+  })
+}
+
 test "a mistake in the rules is reported before one in the log" with scenarios {
   rules = paint_rules().lines().filter(line => not line.starts_with("rule skin:")).join("\n")
   with_tool(() => {
