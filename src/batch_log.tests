@@ -1,7 +1,9 @@
+import random
 import ./helpers { paint_rules }
 import ./rulebook
 
 const heading = "time,batch,surface,temperature\n"
+const ditto_message = "a quote isn't closed on its line, and may be a ditto mark"
 
 fn paint_log(source: Str) -> BatchLog {
   parse(rulebook.parse(paint_rules()).vocabulary.inputs, source)
@@ -46,6 +48,49 @@ test "broken quotes are refused, even in an ignored column" {
   expect refusal("{start}6\" pipe") == "2: an unquoted cell contains a quote"
   expect refusal("{start}\"two\nlines\" ") == "3: there's text after a cell's closing quote"
   expect refusal("{start}\rb,1,2,3,") == "2: a CR isn't followed by an LF"
+}
+
+const sound_notes: List<Text> = [
+  "",
+  "stirred",
+  `""`,
+  `" "`,
+  `","`,
+  `" , "`,
+  `""""`,
+  "\"Lid off,\nthen on\"",
+  "\" a\r\n\r\n,\"",
+  "\"\"\",\n\"",
+  "\"a,\"\",\n\"\"\n\"",
+]
+
+// Each of these opens a cell as a ditto mark does, whether or not it goes on to close it.
+const dittos: List<Text> = [`"`, `"  `, "\"\u{a0}\t", "\"\nlate\"", "\",\"\"a\"\"\r\n\""]
+
+test "each row keeps its own readings, or the log is refused at its first ditto mark" (seed: u64) {
+  var rng = random.new(seed), rows = List<Row>(), first_ditto: Int? = none
+  line_end = ["\n", "\r\n", "\n\n"][rng.below(3)]
+  column = 2 + rng.below(4)
+  var names: List<Text> = ["\"time\"", "remark", "batch", "surface", "temperature"]
+  names.insert(column, "note")
+  var source = "{["", "\u{feff}"][rng.below(2)]}{names.join(",")}{line_end}"
+  for at in 0..=rng.below(6) {
+    row = Row { label: "t{at}", cells: List.filled_by(3, _ => "{rng.below(100)}") }
+    source += "{row.label},{sound_notes[rng.below(sound_notes.size)]},"
+    is_ditto = rng.below(4) == 0
+    if is_ditto and first_ditto is none { first_ditto = source.count("\n") + 1 }
+    notes = if is_ditto { dittos } else { sound_notes }
+    var cells = copy row.cells
+    cells.insert(column - 2, notes[rng.below(notes.size)])
+    source += "{cells.join(",")}{line_end}"
+    rows.push(row)
+  }
+
+  if first_ditto is some(line) {
+    expect refusal(source) == "{line}: {ditto_message}"
+  } else {
+    expect paint_log(source).rows == rows
+  }
 }
 
 test "the first column can't have a control character" {
