@@ -43,6 +43,7 @@ None.
 - `gaps` lists every gap, with no limit on rows or time, and prints nothing until it has them all.
 - Only a log's first mistake is reported. Its line counts empty lines and the line breaks inside quoted cells. It's where the row begins, or for broken quotes, where they break. A log with no rows is refused at its heading, or at line 1 if it has none.
 - A log's line that holds only spaces isn't empty, so it's a row. A space before or after a cell's quotes breaks them, and a CR outside quotes has to have an LF after it.
+- In a log, a tab counts as a space, including after a ditto mark. A real note that begins with a line break is refused as a ditto mark, and so is a note of several lines that begins with a comma.
 - A log's first column is never an input, even if it has an input's name. Ignored columns may share a name. An input that no rule tests still needs a column.
 - A label keeps its spaces, and may be empty or repeated. It's copied even if a spreadsheet would run it as a formula.
 - The first column, with its heading, can't hold a tab, a line break or anything else that a rule file counts as a control character. That includes the marks that change the direction of text.

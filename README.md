@@ -65,6 +65,8 @@ Dozens of inputs usually take under a second. But every gap is listed, and when 
 
 The log is UTF-8 CSV with a heading row. Quoted cells, CRLF and a leading byte-order mark are accepted, and empty lines are skipped. The first column is a label, which is copied. Later columns are matched to inputs by exact name, in any order, and the rest are ignored. Spaces around a name or a reading don't count. A log is refused, with a place such as `log.csv:4`, for a missing or repeated input column, broken quotes, a row with too few or too many cells, a control character in the first column, or no rows. Mistakes in the rules are reported first.
 
+A ditto mark (`"`) would open a quoted cell and swallow the rows below it. So a quoted cell that runs over a line end is refused, at the line where it opens, if nothing but spaces stands between its opening quote and the next comma or line end. Other quoted cells are valid, including `","` and notes of several lines. So a mark with text after it, as in `" again`, can still swallow the rows down to the next mark.
+
 Each output has its setting, rounded or stepped as by `advise`, and the strongest rule about it. Tied rules are all listed, by name.
 
 A reading that's empty, not a plain decimal or out of range is bad, and costs only what depends on it. In that row a rule is unknown if it tests that input, or a word that an unknown rule concludes, whatever the other readings are. An output gets no setting if an unknown rule concludes any of its words, and the bad inputs that it depends on are listed.

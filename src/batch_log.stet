@@ -12,14 +12,56 @@ pub data Row { label: Text, cells: List<Text> }
 pub data BatchLog { label_heading: Text, rows: List<Row> }
 
 pub fn parse(inputs: [Variable], source: Str) -> BatchLog {
+  // Cut off at a ditto mark, the log ends in an open quote. The reader fails there, unless it finds
+  // an earlier mistake.
+  ditto = find_ditto(source)
+  read_rows(
+    inputs,
+    if ditto is some(at) { source[..at + 1] } else { source },
+  ) catch csv.ParseError(e) {
+    if ditto is not none and e.kind is :unclosed_quote {
+      fail BadLog {
+        line: e.line,
+        message: "a quote isn't closed on its line, and may be a ditto mark",
+      }
+    }
+
+    fail BadLog { line: e.line, message: "{e.kind.message()}" }
+  }
+}
+
+// Finds the opening quote of the first cell that runs over a line end, and has only spaces before
+// its first comma or line end. The answer only holds up to the log's first broken quote.
+fn find_ditto(source: Str) -> Int? {
+  var open = source.find_or_end('"')
+  while open < source.size {
+    cell = up_to_closing_quote(source[open + 1..])
+    (first_line, later_lines) = cell.cut('\n')
+    if later_lines is not none and unicode.trim(first_line.cut(',').0).is_empty() { return open }
+    close = open + 1 + cell.size
+    if close == source.size { break }
+    open = close + 1 + source[close + 1..].find_or_end('"')
+  }
+
+  none
+}
+
+// A doubled quote doesn't close a cell. If nothing does, this is all of the text.
+fn up_to_closing_quote(text: Str) -> Str {
+  var end = text.find_or_end('"')
+  while text[end..].starts_with(`""`) { end += 2 + text[end + 2..].find_or_end('"') }
+  text[..end]
+}
+
+fn read_rows(inputs: [Variable], source: Str) -> BatchLog {
   var reader = csv.reader(source, ',')
-  if not next_row(edit reader) { fail BadLog { line: 1, message: "the log has no rows" } }
+  if not reader.next() { fail BadLog { line: 1, message: "the log has no rows" } }
   (heading_line, width) = (reader.line, reader.row.size)
   label_heading = read_label(reader)
   columns = find_columns(inputs, reader)
 
   var rows = List<Row>()
-  while next_row(edit reader) {
+  while reader.next() {
     if reader.row.size != width {
       found = reader.row.size.with_noun("cell", "cells")
       fail mistake(reader, "the row has {found}, but the heading has {width}")
@@ -36,10 +78,6 @@ pub fn parse(inputs: [Variable], source: Str) -> BatchLog {
   }
 
   BatchLog { label_heading, rows }
-}
-
-fn next_row(edit reader: csv.Reader) -> Bool {
-  reader.next() catch e { fail BadLog { line: e.line, message: "{e.kind.message()}" } }
 }
 
 fn mistake(reader: csv.Reader, message: Str) -> BadLog { BadLog { line: reader.line, message } }

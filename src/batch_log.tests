@@ -21,7 +21,7 @@ test "columns are matched by name in any order, and the rest are ignored" {
 
 test "quotes, CRLF, a byte-order mark and empty lines are accepted" {
   log = paint_log(
-    "\u{feff}\r\n\"a,b\",batch,surface,temperature,\r\n\n\"\"\"\",\"1\",2,3,\"\r\n\"\n\n"
+    "\u{feff}\r\n\"a,b\",batch,surface,temperature,\r\n\n\"\"\"\",\"1\",2,3,\"x\r\n\"\n\n"
   )
   expect log
     == BatchLog { label_heading: "a,b", rows: [Row { label: "\"", cells: ["1", "2", "3"] }] }
@@ -93,10 +93,27 @@ test "each row keeps its own readings, or the log is refused at its first ditto 
   }
 }
 
+test "a ditto mark is refused in a heading or a label too" {
+  expect refusal("\u{feff}\",batch,surface,temperature\n\",1,2,3") == "1: {ditto_message}"
+  expect refusal("{heading}a,1,2,3\n\",1,2,3\n\",1,2,3") == "3: {ditto_message}"
+}
+
+test "a cell that holds only a line end is two ditto marks" {
+  expect refusal("time,batch,surface,temperature,\r\na,1,2,3,\"\r\n\"") == "2: {ditto_message}"
+  expect refusal("\"\n\",batch,surface,temperature\na,1,2,3") == "1: {ditto_message}"
+}
+
+test "a mistake before a ditto mark is reported first" {
+  marks = "b,\",2,3\nc,\",2,3\n"
+  expect refusal("{heading}a,1,2\n{marks}") == "2: the row has 3 cells, but the heading has 4"
+  expect refusal("{heading}a,1,2,3\"\n{marks}") == "2: an unquoted cell contains a quote"
+  expect refusal("{heading}a,\"1\" ,2,3\n{marks}") == "2: there's text after a cell's closing quote"
+}
+
 test "the first column can't have a control character" {
   char = each("\t", "\n", "\r", "\u{0}", "\u{1b}", "\u{7f}", "\u{85}", "\u{2028}", "\u{202e}")
   expect refusal("{heading}\"a{char}\",1,2,3") == "2: the first column has a control character"
-  expect refusal("\"{char}\",batch,surface,temperature\na,1,2,3")
+  expect refusal("\"t{char}\",batch,surface,temperature\na,1,2,3")
     == "1: the first column has a control character"
   expect refusal("{heading}a,\"1{char}0\",2,3") == "accepted"
 }
