@@ -525,6 +525,20 @@ test "ditto marks are refused, and don't swallow a row" with scenarios {
   })
 }
 
+test "joined logs are refused at a heading that moves the inputs" with scenarios {
+  log = """
+    time,batch,surface,temperature
+    a,1240,11,41
+    time,batch,temperature,surface
+    b,1240,41,11
+
+    """
+  with_tool(() => {
+    expect replayed(paint_rules(), log, each("", "--summary"))
+      == refused("log.csv:3: a second heading has `surface` in a different column")
+  })
+}
+
 test "a mistake in the rules is reported before one in the log" with scenarios {
   rules = paint_rules().lines().filter(line => not line.starts_with("rule skin:")).join("\n")
   with_tool(() => {
