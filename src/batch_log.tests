@@ -118,6 +118,38 @@ test "the first column can't have a control character" {
   expect refusal("{heading}a,\"1{char}0\",2,3") == "accepted"
 }
 
+test "each row of joined logs is read by its own heading, or they're refused" (seed: u64) {
+  inputs: List<Text> = ["batch", "surface", "temperature"]
+  var rng = random.new(seed), source = "", rows = List<Row>(), mistakes = List<Text>()
+  var columns = inputs + ["note", "operator"]
+  rng.shuffle(edit columns)
+  first_columns = copy columns
+  for part in 0..4 {
+    if inputs.first_where(name => columns.find(name) != first_columns.find(name)) is some(moved) {
+      line = source.count("\n") + 1
+      mistakes.push("{line}: a second heading has `{moved}` in a different column")
+    }
+
+    names = columns.map(name => copy [copy name, " {name}\u{a0}", "\"{name} \""][rng.below(3)])
+    source += "time{part},{names.join(",")}\n"
+    if part > 0 { rows.push(Row { label: "time{part}", cells: inputs }) }
+    for _ in 0..=rng.below(2) {
+      row = Row { label: "t{rows.size}", cells: inputs.map(_ => "{rng.below(100)}") }
+      cells = columns.map(name => inputs.find(name).map(at => row.cells[at]) else "surface")
+      source += "{row.label},{cells.join(",")}{"\n".repeat(1 + rng.below(2))}"
+      rows.push(row)
+    }
+
+    if rng.below(2) == 0 { columns.swap(rng.below(5), rng.below(5)) }
+  }
+
+  if mistakes.first() is some(first) {
+    expect refusal(source) == first
+  } else {
+    expect paint_log(source).rows == rows
+  }
+}
+
 test "a log needs a row" {
   expect refusal(each("", "\u{feff}", "\n\r\n", heading, "{heading}\n")) == "1: the log has no rows"
   expect refusal("\n\n{heading}") == "3: the log has no rows"
