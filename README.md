@@ -67,6 +67,8 @@ The log is UTF-8 CSV with a heading row. Quoted cells, CRLF and a leading byte-o
 
 A ditto mark (`"`) would open a quoted cell and swallow the rows below it. So a quoted cell that runs over a line end is refused, at the line where it opens, if nothing but spaces stands between its opening quote and the next comma or line end. Other quoted cells are valid, including `","` and notes of several lines. So a mark with text after it, as in `" again`, can still swallow the rows down to the next mark.
 
+Joined logs are read by their first heading. A later row is a second heading if it has no good reading, and its cells after the first include every input's name, matched as in the heading. The log is refused at that row, unless every input's column holds that input's own name. Then it's just a row of bad readings. A heading that misspells or lacks an input's name passes as bad readings too, and a log that's joined on without its heading isn't noticed at all.
+
 Each output has its setting, rounded or stepped as by `advise`, and the strongest rule about it. Tied rules are all listed, by name.
 
 A reading that's empty, not a plain decimal or out of range is bad, and costs only what depends on it. In that row a rule is unknown if it tests that input, or a word that an unknown rule concludes, whatever the other readings are. An output gets no setting if an unknown rule concludes any of its words, and the bad inputs that it depends on are listed.

@@ -1,6 +1,7 @@
 // Reads a batch log: CSV with a heading, a label in the first column, and a column for each input.
 import csv
 import unicode
+import ./advice { BadReading }
 import ./vocabulary { Variable }
 
 // Something that's wrong with a log as a whole. A bad reading isn't one of these.
@@ -67,10 +68,17 @@ fn read_rows(inputs: [Variable], source: Str) -> BatchLog {
       fail mistake(reader, "the row has {found}, but the heading has {width}")
     }
 
-    rows.push(Row {
-      label: read_label(reader),
-      cells: columns.map(column => copy unicode.trim(reader.row[column])),
-    })
+    label = read_label(reader)
+    cells = columns.map(column => copy unicode.trim(reader.row[column]))
+    if is_heading(inputs, cells, reader) {
+      for at, input in inputs {
+        if cells[at] != input.name {
+          fail mistake(reader, "a second heading has `{input.name}` in a different column")
+        }
+      }
+    }
+
+    rows.push(Row { label, cells })
   }
 
   if rows.is_empty() {
@@ -91,13 +99,30 @@ fn read_label(reader: csv.Reader) -> Text {
   label
 }
 
-// Returns the position of each input's column, which is never the first.
-fn find_columns(inputs: [Variable], heading: csv.Reader) -> List<Size> {
+// Whether the row has no good reading among these cells, and names every input.
+fn is_heading(inputs: [Variable], cells: [Text], reader: csv.Reader) -> Bool {
+  for at, input in inputs {
+    _ = advice.parse_reading(input, cells[at]) catch BadReading(_) { continue }
+    return false
+  }
+
+  named = columns_by_name(reader)
+  inputs.all(input => named.has(input.name))
+}
+
+// This leaves out the first column, which is never an input's.
+fn columns_by_name(heading: csv.Reader) -> Map<Text, List<Size>> {
   var named = Map<Text, List<Size>>()
   for column in 1..heading.row.size {
     named.get_or_insert(unicode.trim(heading.row[column]), []).push(column)
   }
 
+  named
+}
+
+// Returns the position of each input's column.
+fn find_columns(inputs: [Variable], heading: csv.Reader) -> List<Size> {
+  named = columns_by_name(heading)
   var columns = List<Size>()
   for input in inputs {
     found = named.get(input.name) else fail mistake(heading, "there's no column for `{input.name}`")

@@ -150,6 +150,16 @@ test "each row of joined logs is read by its own heading, or they're refused" (s
   }
 }
 
+test "a row is a second heading only if it has no good reading, and names every input" {
+  wide = "time,batch,surface,temperature,,,\nt"
+  expect refusal("{wide},,,{each("", "71", "hot")},batch,surface,temperature")
+    == "2: a second heading has `batch` in a different column"
+  expect refusal("{wide},,,70,batch,surface,temperature") == "accepted"
+  expect refusal("{wide},batch,surface,temperature,surface,batch,") == "accepted"
+  expect refusal("{heading}batch,temperature,surface,") == "accepted"
+  expect refusal("{heading}time,Batch,temperature,surface") == "accepted"
+}
+
 test "a log needs a row" {
   expect refusal(each("", "\u{feff}", "\n\r\n", heading, "{heading}\n")) == "1: the log has no rows"
   expect refusal("\n\n{heading}") == "3: the log has no rows"

@@ -539,6 +539,29 @@ test "joined logs are refused at a heading that moves the inputs" with scenarios
   })
 }
 
+test "sound notes are accepted, and so is a second heading that moves no input" with scenarios {
+  log = """
+    time,note,batch,temperature,surface
+    a,",",1500,20,45
+    b,"Lid off,
+    then on",1500,20,5
+    time,remark,batch, temperature ,surface
+    c,surface,1240,41,11
+
+    """
+  expected = """
+    time,stirring,stirring why
+    a,-46.00,rescue at 1
+    b,20.00,loosen at 1
+    time,,bad reading: batch surface temperature
+    c,2.44,loosen at 3/5
+
+    """
+  with_tool(() => {
+    expect replayed(paint_rules(), log) == CommandResult { exit_code: 1, stdout: expected }
+  })
+}
+
 test "a mistake in the rules is reported before one in the log" with scenarios {
   rules = paint_rules().lines().filter(line => not line.starts_with("rule skin:")).join("\n")
   with_tool(() => {
