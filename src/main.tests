@@ -332,6 +332,18 @@ test "a file may have one byte-order mark, and invisible characters in comments"
   })
 }
 
+test "every command refuses a # in a word, which would drop half of a condition" with scenarios {
+  rules = paint_rules()
+    .replace("likely then", "likely and surface is frothy\n  then")
+    .replace("likely", "likely in tank #1")
+  with_tool(() => {
+    write_file("paint.rules", rules)
+    write_file("log.csv", paint_log)
+    expect run_command(each(paint_commands))
+      == refused("paint.rules:17: a `#` starts a comment, and needs a space on each side")
+  })
+}
+
 fn replayed(rules: Str, log: Str, options: Str = "") -> CommandResult {
   write_file("a.rules", rules)
   write_file("log.csv", log)
