@@ -1,3 +1,4 @@
+import random
 import ./helpers { paint_rules }
 
 fn texts(source: Str) -> Text {
@@ -11,6 +12,27 @@ fn refusal(source: Str) -> Text {
 
 expect texts("a:(b,\t-1.5)  °C") == "a|:|(|b|,|-1.5|)|°C"
 expect texts("\u{feff}a # one\r\n\r\n  # two\nb#three") == "a\nb"
+
+fn draw_spacing(edit rng: random.Rng) -> Text { ["", " ", "\t", "  ", "\u{a0}"][rng.below(5)] }
+
+test "text is only dropped as a comment if its # begins the line or stands apart" (seed: u64) {
+  var rng = random.new(seed), source = "", kept = "", unclear_lines = List<Int>()
+  for line in 1..=4 {
+    code = ["", "tank", "rule r:", "(x is 20 °", "a,"][rng.below(5)]
+    comment = ["", "1 and y is on", "#", "é #2", ")"][rng.below(5)]
+    (indent, before, after) =
+      (draw_spacing(edit rng), draw_spacing(edit rng), draw_spacing(edit rng))
+    source += "{indent}{code}{before}#{after}{comment}{["\n", "\r\n"][rng.below(2)]}"
+    kept += "{code}\n"
+    if code != "" and (before == "" or (after == "" and comment != "")) { unclear_lines.push(line) }
+  }
+
+  if unclear_lines.first() is some(line) {
+    expect refusal(source) == "{line}: a `#` starts a comment, and needs a space on each side"
+  } else {
+    expect texts(source) == texts(kept)
+  }
+}
 
 test "a control character is refused, since it could hide a line or redraw the terminal" {
   expect texts("a\nb # {each("\r", "\u{1b}", "\u{200e}", "\u{202e}", "\u{2066}")}c") fails Mistake {
