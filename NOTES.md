@@ -22,13 +22,13 @@ None.
 ## Other rules
 - Numbers are plain decimals of any length, such as `-12.5`. `1e3`, `1,000` and `.5` are refused.
 - A slope has some width, and lies within its variable's range. A word finishes rising before it starts to fall.
-- Any kind of space, such as a no-break one, counts as a plain space.
+- Any kind of space, such as a no-break one, counts as a plain space, including beside a `#`.
 - Names are case-sensitive. A variable's name, a rule's name and a unit have no spaces. A word may have spaces, but stays on one line. None of them can hold `:`, `,`, `(`, `)` or `#`, or use `if`, `then`, `is`, `and`, `or` or `not` as a part.
 - A name may hold a character that a shell acts on, as `a>b` does. A sample prints it without quotes.
 - A line that begins with `input`, `state`, `output` or `rule` always starts a new declaration or rule. These can come in any order, and indentation doesn't matter.
 - "Very", "barely" and "a little" have no built-in meaning. They're part of the word that an engineer defines.
 - A file needs an output, each variable needs a word, and no two variables, rules or words of one variable share a name. A rule can't conclude an input.
-- A rule file is UTF-8, with no control characters but tabs and line ends. Only one mistake is reported, and a mistake in a declaration comes before one in a rule, wherever they are.
+- A rule file is UTF-8, with no control characters but tabs and line ends. Only one mistake is reported. The first line with a control character, an invisible character or a misplaced `#` comes ahead of any other mistake. Then a mistake in a declaration comes before one in a rule, wherever they are.
 - An invisible character of those that README.md lists is refused with its line and its code, such as `U+200B`. So is a second byte-order mark at the start of the file.
 - A word that's tested but never concluded is reported only if the file has no other mistake, apart from a state that no rule tests. The message names the file's first such test, and gives the line where its rule begins.
 - Parentheses and `not` nest up to 999 deep, which keeps the stack from overflowing.

@@ -126,6 +126,8 @@ Rows are shared among the cores. On four, a day's 86,400 rows took 2 to 7 second
 - Concluding a state is a mistake unless some rule tests one of its words. The message, such as ``no rule tests `skinning` ``, is for the file's first such conclusion, at the line where its rule begins, and every other mistake in the rules comes first. A state that no rule mentions is allowed. One tested word is enough, whatever the testing rule concludes. So a lost rule still goes unnoticed if another rule tests the same state, or if it wasn't part of a chain.
 - Each word of an output is cut off at its degree. The setting is the balance point of the area that those shapes cover together, or the nearest step to it.
 
+A comment runs from a line's first `#` to its end, and may hold more of them. A line that begins with `#`, indented or not, is all comment. After other text, that first `#` needs a space or tab before it, and a space, a tab or the line's end after it. Otherwise the file is refused at the first such line, ahead of any mistake in a declaration or a rule. That catches a word such as `likely in tank #1`, but `likely in tank # 1` still loses the rest of its line with no warning.
+
 Outside comments, the invisible characters U+00AD, U+200B to U+200D, U+2060 to U+2064 and U+FEFF are refused, except for a byte-order mark at the very start of the file. Other spellings that look alike are different names, such as one with a separately typed accent, or with an invisible character that isn't in this list.
 
 ## What's proved and what's tested

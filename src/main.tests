@@ -344,6 +344,43 @@ test "every command refuses a # in a word, which would drop half of a condition"
   })
 }
 
+test "clear comments are accepted, and so are a partly tested state and an unused one"
+    with scenarios {
+  rules = """
+    #Tank #1
+    input batch in cP from 0 to 2000 # Gauge #2.
+      thick: rises from 1000 to 1400 #
+      #thin: falls from 400 to 800
+    state risk\t#\tOnly one word is tested.
+      high
+      low
+    state spare
+      on
+    output stirring in rpm from -60 to 60
+      slower: rises from -40 to -20, falls from -20 to 0
+    rule spot: if batch is thick then risk is high
+    rule clear: if batch is not thick then risk is low
+    rule ease: if risk is high then stirring is slower
+    """
+  expected = """
+    Settings
+      stirring  -20.00 rpm (exactly -20)
+
+    Rule strengths
+      clear  ████████░░  3/4  risk is low
+      ease   ███░░░░░░░  1/4  stirring is slower
+      spot   ███░░░░░░░  1/4  risk is high
+
+    Readings
+      batch  1100 cP  1/4 thick
+
+    """
+  with_tool(() => {
+    write_file("tank.rules", rules)
+    expect run_command("advise tank.rules batch=1100") == CommandResult { stdout: expected }
+  })
+}
+
 fn replayed(rules: Str, log: Str, options: Str = "") -> CommandResult {
   write_file("a.rules", rules)
   write_file("log.csv", log)

@@ -157,6 +157,12 @@ test "any other mistake is reported ahead of an untested state" {
     == "0: no output is declared"
 }
 
+test "a misplaced # is reported ahead of a mistake in a declaration or a rule" {
+  mistake = each("state x\n on", "rule a: if z is low\n then y is less")
+  expect refusal("{mistake}\nrule b: if x is low then y is more#")
+    == "12: a `#` starts a comment, and needs a space on each side"
+}
+
 test "a condition can be long, but not endlessly deep" {
   expect condition("x is low{" or s is on".repeat(20_000)}").words().size == 20_001
   expect condition("{"(".repeat(999)}x is low{")".repeat(999)}") == :word(0)

@@ -23,10 +23,14 @@ pub fn split_lines(source: Str) -> List<Tokens> {
       fail Mistake { line, message: "the line has a control character" }
     }
 
-    (code, _) = text.cut('#')
+    (code, comment) = text.cut('#')
     if code.chars.first_where(is_invisible) is some(char) {
       number = Int(char).hex(4).upper_ascii()
       fail Mistake { line, message: "the line has an invisible character, U+{number}" }
+    }
+
+    if comment is some(after) and not is_clear_comment(code, after) {
+      fail Mistake { line, message: "a `#` starts a comment, and needs a space on each side" }
     }
 
     var spaced = copy code
@@ -36,6 +40,12 @@ pub fn split_lines(source: Str) -> List<Tokens> {
   }
 
   lines
+}
+
+// Whether the `#` between these two can't have been meant as part of a name, as in `tank #1`.
+fn is_clear_comment(before: Str, after: Str) -> Bool {
+  if unicode.trim(before).is_empty() { return true }
+  [before.chars.last(), after.chars.first()].all(neighbor => neighbor?.is_space() else true)
 }
 
 // These come with pasted text, and would make two names that look the same differ.

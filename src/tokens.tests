@@ -11,7 +11,8 @@ fn refusal(source: Str) -> Text {
 }
 
 expect texts("a:(b,\t-1.5)  °C") == "a|:|(|b|,|-1.5|)|°C"
-expect texts("\u{feff}a # one\r\n\r\n  # two\nb#three") == "a\nb"
+expect texts("\u{feff}a # one\r\n\r\n  # two\nb # three") == "a\nb"
+expect texts("a # one\nb#three") fails Mistake { line: 2, .. }
 
 fn draw_spacing(edit rng: random.Rng) -> Text { ["", " ", "\t", "  ", "\u{a0}"][rng.below(5)] }
 
