@@ -127,3 +127,44 @@ test "a very long condition or chain still has its inputs searched" {
 
   expect quick_limits(sections + [rule("act", "s{last} is on")]) == ["x <= 60"]
 }
+
+const grades: List<Text> = ["low", "normal", "high"]
+
+// A rule of a chain: the sensor that its table adds, the grade so far, and that sensor's grade.
+data Cell { link: Int, so_far: Int, grade: Int }
+
+// Carries a grade down the sensors, with a table of nine rules at each link. `outcome` gives each
+// rule's conclusion, or none to leave the rule out.
+fn chain_of_tables(sensor_count: Int, outcome: fn(Cell) -> Int?) -> List<Text> {
+  var sections: List<Text> = [sensor("stirring").replace("input", "output"), sensor("x1")]
+  for link in 2..=sensor_count {
+    from = if link == 2 { "x1" } else { "s{link - 1}" }
+    to = if link == sensor_count { "stirring" } else { "s{link}" }
+    sections.push(sensor("x{link}"))
+    if link < sensor_count { sections.push("state {to}\n{grades.join("\n")}") }
+    for so_far, earlier in grades {
+      for grade, word in grades {
+        concluded = outcome(Cell { link, so_far, grade }) else continue
+        condition = "{from} is {earlier} and x{link} is {word}"
+        sections.push(
+          "rule r{link}_{so_far}{grade}: if {condition} then {to} is {grades[concluded]}"
+        )
+      }
+    }
+  }
+
+  sections
+}
+
+fn Cell.worst(self) -> Int { max(@so_far, @grade) }
+
+test "a chain that carries the worst so far has no gaps" {
+  expect quick_limits(chain_of_tables(each(13, 20), cell => cell.worst())) == []
+}
+
+test "a rule that's missing from the end of that chain leaves one gap" {
+  count = each(13, 20)
+  missing = Cell { link: count, so_far: 0, grade: 0 }
+  sections = chain_of_tables(count, cell => if cell == missing { none } else { cell.worst() })
+  expect quick_limits(sections) == [List.filled_by(count, at => "x{at + 1} <= 20").join(", ")]
+}
