@@ -168,3 +168,50 @@ test "a rule that's missing from the end of that chain leaves one gap" {
   sections = chain_of_tables(count, cell => if cell == missing { none } else { cell.worst() })
   expect quick_limits(sections) == [List.filled_by(count, at => "x{at + 1} <= 20").join(", ")]
 }
+
+// The limit within which a sensor has this grade and no other.
+fn only_grade(sensor_number: Int, grade: Int) -> Text {
+  ["x <= 20", "40 <= x <= 60", "x >= 80"][grade].replace("x", "x{sensor_number}")
+}
+
+// Each gap's limits, sorted, once the declarations and the rules have been shuffled.
+fn shuffled_limits(edit rng: random.Rng, take sections: List<Text>) -> List<List<Text>> {
+  rng.shuffle(edit sections)
+  quick_limits(sections).map(gap => gap.split_text(", ").map(limit => copy limit).sorted())
+}
+
+test "a chain's gap is found quickly, at any link and in any order" (seed: u64) {
+  var rng = random.new(seed)
+  missing = Cell { link: 2 + rng.below(12), so_far: 0, grade: 1 + rng.below(2) }
+  sections = chain_of_tables(13, cell => if cell == missing { none } else { cell.worst() })
+  limits = List.filled_by(missing.link - 1, at => only_grade(at + 1, 0))
+    + [only_grade(missing.link, missing.grade)]
+  expect shuffled_limits(edit rng, sections) == [limits.sorted()]
+}
+
+test "a chain is searched quickly, whatever its tables conclude" (seed: u64, has_gap: Bool) {
+  var rng = random.new(seed)
+  var tables = List.filled(12, [0, 0, 0, 1, 1, 1, 2, 2, 2])
+  for edit outcomes in tables { rng.shuffle(edit outcomes) }
+  missing = Cell { link: 2, so_far: rng.below(3), grade: rng.below(3) }
+  sections = chain_of_tables(13, cell => {
+    if has_gap and cell == missing { return none }
+    tables[cell.link - 2][3 * cell.so_far + cell.grade]
+  })
+
+  gap: List<Text> = [only_grade(1, missing.so_far), only_grade(2, missing.grade)]
+  expect shuffled_limits(edit rng, sections) == List.filled(Int(has_gap), gap.sorted())
+}
+
+// Unlike a chain, this is slow for a search that starts with the inputs behind the state.
+test "a full table is noticed quickly beside a state that ties many sensors together" {
+  var sections = chain_of_tables(2, cell => cell.worst())
+  sections += ["state alarm\n on", "rule ease: if alarm is on then stirring is low"]
+  for at in 0..30 {
+    sections.push(sensor("y{at}"))
+    sections.push("rule a{at}: if y{at} is high and y{(at + 1) % 30} is high then alarm is on")
+    sections.push("rule b{at}: if y{at} is low and y{(at + 7) % 30} is low then alarm is on")
+  }
+
+  expect quick_limits(sections) == []
+}
