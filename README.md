@@ -50,7 +50,7 @@ Steps change no degree, strength or gap, and no other output's setting.
 
 You can pass a sample to `advise`. Put `--` before it if an input's name begins with a dash, and quote any name that has a character that your shell acts on, such as `>` or `'`. Samples are taken at and between the corners of the words, so even a gap of a single point is found.
 
-Dozens of inputs usually take under a second. But every gap is listed, and when many rules tie many inputs together, both the rows and the time can multiply with each input. With 12 inputs, 40 random rules gave over 100,000 rows in 3 seconds, and with 20 or more, a search may be too long to wait for.
+Dozens of inputs usually take under a second. So does a chain of 20 small tables with one gap or none, in whatever order it's declared. But there's no promise of time for every file. Every gap is listed, and when many rules tie many inputs together, both the rows and the time can multiply with each input. With 12 inputs, 40 random rules gave over 100,000 rows in 3 seconds, and with 20 or more, a search may be too long to wait for.
 
 ## Replay a batch log
 
@@ -168,4 +168,4 @@ The proofs cover working out the answers. Reading your files, matching readings 
 - That gaps don't overlap, and that neighboring gaps are joined if their limits on the inputs declared later are the same.
 - That a run finishes, and passes the checks above.
 
-Drawn rule files go through all three commands, with drawn logs for `replay`, and what they print is compared with a plain model in exact fractions, which shares no code with the program. The files have one to five inputs, chained rules, outputs with and without steps, and corners that may be negative or have 15 decimal places. Other drawn files have 24 or more inputs and few gaps, which have to be found within a time limit.
+Drawn rule files go through all three commands, with drawn logs for `replay`, and what they print is compared with a plain model in exact fractions, which shares no code with the program. The files have one to five inputs, chained rules, outputs with and without steps, and corners that may be negative or have 15 decimal places. Other drawn files have few gaps, which have to be found within a time limit, among 24 or more inputs or down a chain of 13 sensors.

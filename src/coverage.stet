@@ -190,6 +190,28 @@ fn Formula.chance(self) -> F64 {
   }
 }
 
+// Each word that the answer depends on, with the length of the longest chain of rules from it.
+pub fn Coverage.distances(self) -> Map<Size, Int> {
+  var distances = Map<Size, Int>()
+  @goal.add_distances(0, edit distances)
+  for definition in reverse @definitions {
+    if distances.get(definition.fact.word) is some(distance) {
+      definition.formula.add_distances(distance + 1, edit distances)
+    }
+  }
+
+  distances
+}
+
+fn Formula.add_distances(self, distance: Int, edit distances: Map<Size, Int>) {
+  var facts = Set<Fact>()
+  @add_facts(edit facts)
+  for fact in facts {
+    edit longest = distances.get_or_insert(fact.word, distance)
+    longest = max(longest, distance)
+  }
+}
+
 // How many parts its formulas have, as a measure of its memory.
 pub fn Coverage.size(self) -> Int {
   @goal.size() + @definitions.sum(definition => definition.formula.size())

@@ -17,12 +17,25 @@ import ./zones { Stretch, Zone, is_tiling, level_in, zones_of }
 pub type Gap = List<Stretch>
 
 // An input, with only the words that matter to the output. A zone has a level for each of them.
-data Axis { whole: Stretch, words: List<Size>, zones: List<Zone> }
+// `distance` is the length of the longest chain of rules from the input to the output, if any.
+data Axis { whole: Stretch, words: List<Size>, zones: List<Zone>, distance: Int? }
 
-// Whether pairs of questions were found to be alike, and the total size of those questions.
-data Verdicts { of_pairs: Map<(Coverage, Coverage), Bool> = Map(), size: Int = 0 }
+// Which input a comparison takes next. The likeliest to settle the question can make the others
+// needless. The farthest settles the states of a chain in turn, so that few questions differ.
+type Order = likeliest_first | farthest_first
 
-// Verdicts only save time, so they're forgotten at this size, which is about 70 MB.
+// Whether two questions are alike, and how many pairs had to be split to find that out.
+data Verdict { are_alike: Bool, splits: Int }
+
+// What's been found about pairs of questions, the total size of those questions, and the order that
+// finished the last comparison.
+data Verdicts {
+  of_pairs: Map<(Coverage, Coverage), Verdict> = Map(),
+  size: Int = 0,
+  favorite: Order = :likeliest_first,
+}
+
+// Verdicts only save time, so most are forgotten at this size, which is about 70 MB.
 const max_verdicts_size = 2_000_000
 
 // The gaps hold all the readings that give `output` no setting. That they don't overlap is only
@@ -41,9 +54,9 @@ pub fn find(book: Rulebook, output: Variable) -> List<Gap> {
   }
 
   question = Coverage(book, output)
-  var needed = Map<Size, F64>(), verdicts = Verdicts {}
-  question.add_influence(edit needed)
-  axes = book.vocabulary.inputs.map(input => axis_of(input, needed))
+  distances = question.distances()
+  axes = book.vocabulary.inputs.map(input => axis_of(input, distances))
+  var verdicts = Verdicts {}
   gaps = gaps_from(axes, 0, question, edit verdicts)
   prove every at, input in book.vocabulary.inputs { axes[at].is_for(input) }
   prove every readings: List<Fraction> {
@@ -73,13 +86,14 @@ pub fn sample_of(gap: Gap) -> List<Fraction> {
   gap.map(stretch => stretch.sample())
 }
 
-fn axis_of(input: Variable, needed: Map<Size, F64>) -> Axis {
+fn axis_of(input: Variable, distances: Map<Size, Int>) -> Axis {
   proved require every _, shape in input.shapes { shape.fits(input.range) }
   claim result.is_for(input)
 
-  words = input.shapes.keys().filter(word => needed.has(word))
+  words = input.shapes.keys().filter(word => distances.has(word))
   zones = zones_of(input.range, words.map(word => input.shapes[word]))
-  Axis { whole: Stretch.whole(input.range), words, zones }
+  distance = words.filter_map(word => distances.get(word)).max()
+  Axis { whole: Stretch.whole(input.range), words, zones, distance }
 }
 
 // Returns the gaps in the axes from `first` on. `question` is what the earlier ones have left open.
@@ -122,17 +136,49 @@ fn gaps_from(axes: [Axis], first: Size, question: Coverage, edit verdicts: Verdi
 }
 
 // Whether two questions have the same answer for all readings. Unlike the list of gaps, this can
-// take the inputs in any order, so it starts with the one that's likeliest to settle it.
+// take the inputs in any order. Each Order is hopelessly slow on some files that suit the other, so
+// they take ever longer turns. A turn starts over, but has the verdicts of the earlier ones.
 fn are_alike(axes: [Axis], a: Coverage, b: Coverage, edit verdicts: Verdicts) -> Bool {
   proved require are_valid(axes), verdicts.are_right(axes)
   claim verdicts.are_right(axes), if result { always_agree(a, b, axes) }
 
+  favorite = verdicts.favorite
+  rival: Order = if favorite is :likeliest_first { :farthest_first } else { :likeliest_first }
+  var turn = 256 + axes.size  // This many splits are enough for most comparisons.
+  loop {
+    for (order, length) in [(favorite, turn), (rival, turn / 4)] {
+      var splits_left = length
+      if compare(axes, a, b, order, edit splits_left, edit verdicts) is some(verdict) {
+        verdicts.favorite = order
+        return verdict
+      }
+    }
+
+    turn *= 4
+  }
+}
+
+// Whether the questions are alike, or none if that takes more splits than are left.
+fn compare(
+  axes: [Axis],
+  a: Coverage,
+  b: Coverage,
+  order: Order,
+  edit splits_left: Int,
+  edit verdicts: Verdicts,
+) -> Bool? {
+  proved require are_valid(axes), verdicts.are_right(axes)
+  claim verdicts.are_right(axes), if result == true { always_agree(a, b, axes) }
+
   if a == b { return true }
   if a.answer() is not none and b.answer() is not none { return false }
   pair = (copy a, copy b)
-  if verdicts.of_pairs.get(pair) is some(verdict) { return verdict }
+  if verdicts.of_pairs.get(pair) is some(known) { return known.are_alike }
+  if splits_left == 0 { return none }
+  allowed = splits_left
+  splits_left -= 1
 
-  chosen = most_influential(axes, a, b)
+  chosen = next_axis(axes, a, b, order)
   axis = axes[chosen]
   var verdict = true
   for at, zone in axis.zones {
@@ -141,19 +187,31 @@ fn are_alike(axes: [Axis], a: Coverage, b: Coverage, edit verdicts: Verdicts) ->
 
     a_left = a.given(axis.words, zone.levels)
     b_left = b.given(axis.words, zone.levels)
-    verdict = are_alike(axes, a_left, b_left, edit verdicts)
+    verdict = try compare(axes, a_left, b_left, order, edit splits_left, edit verdicts)
     if not verdict { break }
   }
 
   proof if verdict { zones_give_agreement(chosen, a, b, axes) }
-  if verdicts.size > max_verdicts_size { verdicts = Verdicts {} }
+  if verdicts.size > max_verdicts_size { verdicts.forget_cheapest() }
   verdicts.size += a.size() + b.size()
-  verdicts.of_pairs[pair] = verdict
+  verdicts.of_pairs[pair] = Verdict { are_alike: verdict, splits: allowed - splits_left }
   verdict
 }
 
+// The costly verdicts are kept, so that a new turn soon gets back to where the last one stopped.
+fn Verdicts.forget_cheapest(edit self) {
+  claim every pair, verdict in @of_pairs { (old @of_pairs).get(pair) == verdict }
+
+  var least_splits = 4
+  while @size > max_verdicts_size / 4 {
+    @of_pairs.retain((_, verdict) => verdict.splits >= least_splits)
+    @size = @of_pairs.map((pair, _) => pair.0.size() + pair.1.size()).sum()
+    least_splits *= 2
+  }
+}
+
 // Returns the position of an axis that one of the questions depends on.
-fn most_influential(axes: [Axis], a: Coverage, b: Coverage) -> Size {
+fn next_axis(axes: [Axis], a: Coverage, b: Coverage, order: Order) -> Size {
   claim result < axes.size
 
   var influence = Map<Size, F64>()
@@ -164,6 +222,7 @@ fn most_influential(axes: [Axis], a: Coverage, b: Coverage) -> Size {
   ranks = axes.map(
     axis => (
       axis.words.any(word => influence.has(word)),
+      if order is :farthest_first { axis.distance else 0 } else { 0 },
       axis.words.sum(word => influence.get(word) else 0.0),
     )
   )

@@ -62,6 +62,25 @@ BEGIN {
 "$PROGRAM" gaps table.rules > out
 expect_line 'Some rule applies to y in every condition.'
 
+# The worst so far of 100 sensors, with a table at each link, and no rule for when they're all low.
+awk 'function declare(heading) {
+  print heading " from 0 to 9\n w0: falls from 1 to 3"
+  print " w1: rises from 1 to 3, falls from 6 to 8\n w2: rises from 6 to 8"
+}
+BEGIN {
+  declare("input s1"); declare("output s100")
+  for (i = 2; i <= 100; i++) {
+    declare("input x" i)
+    if (i < 100) print "state s" i "\n w0\n w1\n w2"
+    for (a = 0; a < 3; a++) for (b = 0; b < 3; b++) if (i < 100 || a + b > 0)
+      printf "rule r%d_%d%d: if s%d is w%d and x%d is w%d then s%d is w%d\n",
+        i, a, b, i - 1, a, i, b, i, (a > b ? a : b)
+  }
+}' > worst.rules
+timeout 60 "$PROGRAM" gaps worst.rules > out || [ $? = 1 ]
+[ "$(wc -l < out)" = 3 ]
+[ "$(grep -o '<= 1' out | wc -l)" = 100 ]
+
 # A day's log, with a row for each second. The heat drops out once a minute, and the foam once.
 cat > tank.rules <<'RULES'
 input heat from 0 to 100

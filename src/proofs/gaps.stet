@@ -124,7 +124,7 @@ spec fn agree_in(stretch: Stretch, chosen: Int, a: Coverage, b: Coverage, axes: 
 
 spec fn Verdicts.are_right(self, axes: [Axis]) -> Bool {
   every pair, verdict in @of_pairs {
-    if verdict { always_agree(pair.0, pair.1, axes) }
+    if verdict.are_alike { always_agree(pair.0, pair.1, axes) }
   }
 }
 
