@@ -16,18 +16,15 @@ pub fn parse(inputs: [Variable], source: Str) -> BatchLog {
   // Cut off at a ditto mark, the log ends in an open quote. The reader fails there, unless it finds
   // an earlier mistake.
   ditto = find_ditto(source)
-  read_rows(
-    inputs,
-    if ditto is some(at) { source[..at + 1] } else { source },
-  ) catch csv.ParseError(e) {
-    if ditto is not none and e.kind is :unclosed_quote {
-      fail BadLog {
-        line: e.line,
-        message: "a quote isn't closed on its line, and may be a ditto mark",
-      }
+  readable = if ditto is some(at) { source[..at + 1] } else { source }
+  read_rows(inputs, readable) catch csv.ParseError(e) {
+    message = if ditto is not none and e.kind is :unclosed_quote {
+      "a quote isn't closed on its line, and may be a ditto mark"
+    } else {
+      "{e.kind.message()}"
     }
 
-    fail BadLog { line: e.line, message: "{e.kind.message()}" }
+    fail BadLog { line: e.line, message }
   }
 }
 
