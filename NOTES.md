@@ -12,7 +12,7 @@ None.
 6. A condition that's listed as uncovered really has no rule, and no uncovered condition is left out.
 7. A mistake in my rules or readings is never turned into advice. It's refused, except that a bad reading in a log costs only what depends on it.
 8. No advice and no list of gaps comes from a file that tests a state's or an output's word that no rule concludes, whatever the order of its rules.
-9. Unless its log is refused, a row with no bad reading gets just the settings that `advise` gives, whatever the other rows hold and whatever the order of the rules or the input columns.
+9. A log's row with no bad reading gets just the settings that `advise` gives, whatever the other rows hold and whatever the order of the rules or the input columns.
 10. No setting rests on a bad reading: `advise` gives that same setting with any valid readings in place of the bad ones.
 11. A log's summary agrees with its rows, and each output's three counts add up to the number of rows.
 12. If an output has a step, each of its settings is a whole multiple of that step, and is printed exactly.

@@ -65,7 +65,7 @@ Dozens of inputs usually take under a second. So does a chain of 20 small tables
 
 The log is UTF-8 CSV with a heading row. Quoted cells, CRLF and a leading byte-order mark are accepted, and empty lines are skipped. The first column is a label, which is copied. Later columns are matched to inputs by exact name, in any order, and the rest are ignored. Spaces around a name or a reading don't count. A log is refused, with a place such as `log.csv:4`, for a missing or repeated input column, broken quotes, a row with too few or too many cells, a control character in the first column, or no rows. Mistakes in the rules are reported first.
 
-A ditto mark (`"`) would open a quoted cell and swallow the rows below it. So a quoted cell that runs over a line end is refused, at the line where it opens, if nothing but spaces stands between its opening quote and the next comma or line end. Other quoted cells are valid, including `","` and notes of several lines. So a mark with text after it, as in `" again`, can still swallow the rows down to the next mark.
+A ditto mark (`"`) would open a quoted cell and swallow the rows below it. So a quoted cell that runs over a line end is refused, at the line where it opens, if nothing but spaces stands between its opening quote and the next comma or line end. Other quoted cells are valid, including `","` and notes of several lines. So a mark with text after it, as in `" again`, can still swallow the rows down to the next lone mark.
 
 Joined logs are read by their first heading. A later row is a second heading if it has no good reading, and its cells after the first include every input's name, matched as in the heading. The log is refused at that row, unless every input's column holds that input's own name. Then it's just a row of bad readings. A heading that misspells or lacks an input's name passes as bad readings too, and a log that's joined on without its heading isn't noticed at all.
 
@@ -159,13 +159,13 @@ The proofs cover working out the answers. Reading your files, matching readings 
 
 **Only tested:**
 - That the rules, shapes, steps and readings are the ones that you wrote, and that valid ones are accepted.
-- That each mistake is refused, including an invisible character or a wrong step, and which one is reported.
+- That each mistake is refused, including an invisible character, a misplaced `#` or a wrong step, and which one is reported.
 - The rest of what's printed, and the exit codes. That includes the exact count of a setting's places, that zero has no minus sign, the fraction after "exactly" or "nearest step to", the strengths and their order, and the text of a gap's sample and limits.
 - That shuffling the rules changes nothing that's printed, and that a step changes only its own output's settings and biggest jump.
-- That a log's cells are matched to the right inputs, whatever the order of its columns, and that a broken log is refused at the right line.
+- That a log's cells are matched to the right inputs, whatever the order of its columns, and that a broken log is refused at the right line, including one with a ditto mark or a second heading that moves an input.
 - That each row of a log is replayed once and in order, and that its answers go with its own label. Both the CSV and the summary rely on this.
 - The CSV and the tables that `replay` prints, including the labels and which rules are named as the strongest. Its settings are stepped and rounded by the proved code.
-- That gaps don't overlap, and that neighboring gaps are joined if their limits on the inputs declared later are the same.
+- That gaps don't overlap, and that neighboring stretches of an input are joined if all their gaps in the inputs declared later are the same.
 - That a run finishes, and passes the checks above.
 
 Drawn rule files go through all three commands, with drawn logs for `replay`, and what they print is compared with a plain model in exact fractions, which shares no code with the program. The files have one to five inputs, chained rules, outputs with and without steps, and corners that may be negative or have 15 decimal places. Other drawn files have few gaps, which have to be found within a time limit, among 24 or more inputs or down a chain of 13 sensors.
