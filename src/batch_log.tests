@@ -5,22 +5,22 @@ import ./rulebook
 const heading = "time,batch,surface,temperature\n"
 const ditto_message = "a quote isn't closed on its line, and may be a ditto mark"
 
-fn paint_log(source: Str) -> BatchLog {
+fn parse_log(source: Str) -> BatchLog {
   parse(rulebook.parse(paint_rules()).vocabulary.inputs, source)
 }
 
 fn refusal(source: Str) -> Text {
-  _ = paint_log(source) catch BadLog(bad) { return "{bad.line}: {bad.message}" }
+  _ = parse_log(source) catch BadLog(bad) { return "{bad.line}: {bad.message}" }
   "accepted"
 }
 
 test "columns are matched by name in any order, and the rest are ignored" {
-  expect paint_log("batch,temperature,note,\u{a0}surface ,batch,note\n B7 ,20,\t, 5\u{a0},,x")
+  expect parse_log("batch,temperature,note,\u{a0}surface ,batch,note\n B7 ,20,\t, 5\u{a0},,x")
     == BatchLog { label_heading: "batch", rows: [Row { label: " B7 ", cells: ["", "5", "20"] }] }
 }
 
 test "quotes, CRLF, a byte-order mark and empty lines are accepted" {
-  log = paint_log(
+  log = parse_log(
     "\u{feff}\r\n\"a,b\",batch,surface,temperature,\r\n\n\"\"\"\",\"1\",2,3,\"x\r\n\"\n\n"
   )
   expect log
@@ -89,7 +89,7 @@ test "each row keeps its own readings, or the log is refused at its first ditto 
   if first_ditto is some(line) {
     expect refusal(source) == "{line}: {ditto_message}"
   } else {
-    expect paint_log(source).rows == rows
+    expect parse_log(source).rows == rows
   }
 }
 
@@ -146,7 +146,7 @@ test "each row of joined logs is read by its own heading, or they're refused" (s
   if mistakes.first() is some(first) {
     expect refusal(source) == first
   } else {
-    expect paint_log(source).rows == rows
+    expect parse_log(source).rows == rows
   }
 }
 

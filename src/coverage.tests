@@ -1,6 +1,6 @@
 import random
 import ./advice
-import ./decimals
+import ./helpers { as_fraction }
 import ./model { InputCount, draw_model }
 import ./rulebook
 
@@ -45,8 +45,7 @@ test "once every input is given, the answer is the model's" (seed: u64, input_co
   model = draw_model(edit rng, input_count)
   book = rulebook.parse(model.source(edit rng))
   readings = model.draw_readings(edit rng)
-  exact = readings.map(reading => decimals.parse(reading.decimal()) else panic("it's a decimal"))
-  degrees = advice.advise(book, exact).degrees
+  degrees = advice.advise(book, readings.map(as_fraction)).degrees
   for at, output in model.of_kind(:output) {
     var coverage = Coverage(book, book.vocabulary.outputs[at])
     for input in book.vocabulary.inputs {

@@ -2,20 +2,15 @@
 import random
 import tasks
 import ./advice
-import ./decimals
 import ./exact { Number }
 import ./fraction { Fraction }
 import ./gaps
-import ./helpers { paint_rules }
+import ./helpers { as_fraction, paint_rules }
 import ./model { InputCount, draw_model }
 import ./printout { squeezed }
 import ./report
 import ./rulebook
 import ./zones { Stretch }
-
-fn as_fraction(number: Number) -> Fraction {
-  decimals.parse(number.decimal()) else panic("the model writes plain decimals")
-}
 
 test "strengths and settings match the model exactly" (seed: u64, input_count: InputCount) {
   var rng = random.new(seed)

@@ -1,8 +1,11 @@
-// Short ways to write values in tests.
+// The helpers and sample files that tests share.
 import big { Integer }
+import ./decimals
 import ./degree { Degree }
+import ./exact { Number }
 import ./fraction { Fraction }
 import ./range { Range }
+import ./tokens { Mistake }
 
 pub fn ratio(top: Int, bottom: Int) -> Fraction {
   Fraction(Integer.from_int(top), Integer.from_int(bottom))
@@ -16,9 +19,28 @@ pub fn span(low: Int, high: Int) -> Range {
   Range.of(Fraction.whole(low), Fraction.whole(high)) else panic("a test's range is backward")
 }
 
-const paint_bytes: [u8] = embed "../examples/paint.rules"
+pub fn as_fraction(number: Number) -> Fraction {
+  decimals.parse(number.decimal()) else panic("the model writes plain decimals")
+}
 
-pub fn paint_rules() -> Text { paint_bytes.utf8() else panic("the example is text") }
+// The line and the message of the mistake that `attempt` fails with, or "accepted". A mistake with
+// no line has 0.
+pub fn refusal_of(attempt: fn() fails Mistake) -> Text {
+  attempt() catch mistake { return "{mistake.line else 0}: {mistake.message}" }
+  "accepted"
+}
+
+const paint_rules_bytes: [u8] = embed "../examples/paint.rules"
+const paint_log_bytes: [u8] = embed "../examples/paint.csv"
+
+pub fn paint_rules() -> Text { paint_rules_bytes.utf8() else panic("the example is text") }
+
+pub fn paint_log() -> Text { paint_log_bytes.utf8() else panic("the example is text") }
+
+// The rule has to be written on one line.
+pub fn paint_rules_without(rule: Str) -> Text {
+  paint_rules().lines().filter(line => not line.starts_with("rule {rule}:")).join("\n")
+}
 
 // No rule tests `spare`, and the first rule comes before those that it's chained to.
 pub const chained_rules = """

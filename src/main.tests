@@ -2,7 +2,7 @@
 import random
 import server/scenarios { CommandResult, run_command, start_command, write_file }
 import ./exact { Number }
-import ./helpers { chained_rules, paint_rules }
+import ./helpers { chained_rules, paint_log, paint_rules, paint_rules_without }
 import ./log_model { draw_rows, expected_exit_code, expected_rows, expected_summary, log_source }
 import ./model { InputCount, Model, draw_draft, draw_model }
 import ./printout { PrintedGap, expected_advice, read_gaps, squeezed }
@@ -209,16 +209,6 @@ test "a mistake is refused, and nothing else is printed" with scenarios {
   })
 }
 
-test "both commands refuse a file whose rule was forgotten" with scenarios {
-  rules = paint_rules().lines().filter(line => not line.starts_with("rule skin:")).join("\n")
-  with_tool(() => {
-    write_file("paint.rules", rules)
-    expect run_command(
-      each("advise paint.rules batch=1500 surface=5 temperature=60", "gaps paint.rules")
-    ) == refused("paint.rules:33: no rule concludes `skinning is likely`")
-  })
-}
-
 const paint_commands: List<Text> = [
   "advise paint.rules batch=1500 surface=5 temperature=60",
   "gaps paint.rules",
@@ -226,11 +216,19 @@ const paint_commands: List<Text> = [
   "replay paint.rules log.csv --summary",
 ]
 
-test "every command refuses a file that has lost the rule that acts on a state" with scenarios {
-  rules = paint_rules().lines().filter(line => not line.starts_with("rule cool:")).join("\n")
+test "every command refuses a file that has lost the rule that concludes a state" with scenarios {
   with_tool(() => {
-    write_file("paint.rules", rules)
-    write_file("log.csv", paint_log)
+    write_file("paint.rules", paint_rules_without("skin"))
+    write_file("log.csv", paint_log())
+    expect run_command(each(paint_commands))
+      == refused("paint.rules:33: no rule concludes `skinning is likely`")
+  })
+}
+
+test "every command refuses a file that has lost the rule that acts on a state" with scenarios {
+  with_tool(() => {
+    write_file("paint.rules", paint_rules_without("cool"))
+    write_file("log.csv", paint_log())
     expect run_command(each(paint_commands)) == refused("paint.rules:33: no rule tests `skinning`")
   })
 }
@@ -338,7 +336,7 @@ test "every command refuses a # in a word, which would drop half of a condition"
     .replace("likely", "likely in tank #1")
   with_tool(() => {
     write_file("paint.rules", rules)
-    write_file("log.csv", paint_log)
+    write_file("log.csv", paint_log())
     expect run_command(each(paint_commands))
       == refused("paint.rules:17: a `#` starts a comment, and needs a space on each side")
   })
@@ -387,17 +385,6 @@ fn replayed(rules: Str, log: Str, options: Str = "") -> CommandResult {
   run_command("replay a.rules log.csv {options}")
 }
 
-const paint_log = """
-  time,batch,surface,temperature
-  08:00,1240,11,41
-  08:05,1500,19.9,20
-  08:10,1700,22.5,22.5
-  08:15,,61,30
-  08:20,1500,25.01,20
-  08:25,600,12.5,20
-
-  """
-
 const chained_log = """
   t,foam,heat,spare
   a,10,40,0
@@ -422,7 +409,7 @@ test "replay prints each row's setting, and why" with scenarios {
 
     """
   with_tool(() => {
-    expect replayed(paint_rules(), paint_log) == CommandResult { exit_code: 1, stdout: expected }
+    expect replayed(paint_rules(), paint_log()) == CommandResult { exit_code: 1, stdout: expected }
   })
 }
 
@@ -460,7 +447,7 @@ test "the summary counts each output's and each rule's rows" with scenarios {
 
     """
   with_tool(() => {
-    expect replayed(paint_rules(), paint_log, "--summary")
+    expect replayed(paint_rules(), paint_log(), "--summary")
       == CommandResult { exit_code: 1, stdout: expected }
   })
 }
@@ -556,7 +543,7 @@ test "a mistake in a log is refused with its place, and no row is printed" with 
       "time,batch,surface,temperature\n08:00,1240,11,41\n\n08:05,1240,11\n08:10,1240,11,41\n",
     ) == refused("log.csv:4: the row has 3 cells, but the heading has 4")
     expect run_command("replay paint.rules none.csv") == refused("none.csv: no such file or folder")
-    write_file("latin.csv", concat([paint_log, [0xb0]]))
+    write_file("latin.csv", concat([paint_log(), [0xb0]]))
     expect run_command("replay paint.rules latin.csv") == refused("latin.csv: it isn't UTF-8 text")
   })
 }
@@ -612,7 +599,7 @@ test "sound notes are accepted, and so is a second heading that moves no input" 
 }
 
 test "a mistake in the rules is reported before one in the log" with scenarios {
-  rules = paint_rules().lines().filter(line => not line.starts_with("rule skin:")).join("\n")
+  rules = paint_rules_without("skin")
   with_tool(() => {
     expected = refused("a.rules:33: no rule concludes `skinning is likely`")
     expect replayed(rules, "time,batch\n", each("", "--summary")) == expected
@@ -846,7 +833,7 @@ test "the biggest jump is between stepped settings, and none if the dial never m
 
 test "lost output has its own exit code" with scenarios {
   with_tool(() => {
-    write_file("log.csv", paint_log)
+    write_file("log.csv", paint_log())
     process = start_command(
       each("advise paint.rules batch=1500 surface=2 temperature=45", "replay paint.rules log.csv")
     )
@@ -1010,7 +997,7 @@ test "a damaged log is refused at a line or replayed, and never panics" (
   position: u16,
   new_byte: u8?,
 ) with scenarios {
-  var bytes = copy paint_log.bytes
+  var bytes = copy paint_log().bytes
   at = Int(position) % bytes.size
   if new_byte is some(byte) { bytes[at] = byte } else { bytes.truncate(at) }
   with_tool(() => {

@@ -1,3 +1,5 @@
+import ./helpers { refusal_of }
+
 // This declares words 0 to 5, and takes up lines 1 to 9.
 const declarations = """
   input x from 0 to 10
@@ -20,8 +22,7 @@ fn condition(text: Str) -> Condition {
 }
 
 fn refusal_of_file(source: Str) -> Text {
-  _ = parse(source) catch mistake { return "{mistake.line else 0}: {mistake.message}" }
-  "accepted"
+  refusal_of(() => { _ = parse(source) })
 }
 
 fn refusal(rules: Str) -> Text { refusal_of_file("{declarations}\n{rules}") }

@@ -1,13 +1,12 @@
 import random
-import ./helpers { paint_rules }
+import ./helpers { paint_rules, refusal_of }
 
 fn texts(source: Str) -> Text {
   split_lines(source).map(line => line.items.map(token => token.text).join("|")).join("\n")
 }
 
 fn refusal(source: Str) -> Text {
-  _ = split_lines(source) catch mistake { return "{mistake.line else 0}: {mistake.message}" }
-  "accepted"
+  refusal_of(() => { _ = split_lines(source) })
 }
 
 expect texts("a:(b,\t-1.5)  °C") == "a|:|(|b|,|-1.5|)|°C"

@@ -1,4 +1,4 @@
-import ./helpers { ratio, span }
+import ./helpers { ratio, refusal_of, span }
 import ./tokens { split_lines }
 
 fn declared(role: Role, source: Str) -> Vocabulary {
@@ -9,8 +9,7 @@ fn declared(role: Role, source: Str) -> Vocabulary {
 }
 
 fn refusal(role: Role, source: Str) -> Text {
-  _ = declared(role, source) catch mistake { return "{mistake.line else 0}: {mistake.message}" }
-  "accepted"
+  refusal_of(() => { _ = declared(role, source) })
 }
 
 test "an input has a unit, a range and sloping words" {
