@@ -1,19 +1,8 @@
 // These tests run the real main on a simulated machine.
-import random
 import server/scenarios { CommandResult, run_command, start_command, write_file }
-import ./exact { Number }
+import ./commands/tool { refused, replayed, with_tool }
 import ./helpers { chained_rules, paint_log, paint_rules, paint_rules_without }
-import ./log_model { draw_rows, expected_exit_code, expected_rows, expected_summary, log_source }
-import ./model { InputCount, Model, draw_draft, draw_model }
-import ./printout { PrintedGap, expected_advice, read_gaps, squeezed }
-
-fn with_tool(scene: fn()) {
-  scenarios.run(main, autostart: false, files: [("paint.rules", paint_rules())], scene)
-}
-
-fn refused(message: Str) -> CommandResult {
-  CommandResult { exit_code: 2, stderr: "shades: {message}\n" }
-}
+import ./printout { squeezed }
 
 test "advise prints the settings, the rules' strengths and the readings" with scenarios {
   expected = """
@@ -377,12 +366,6 @@ test "clear comments are accepted, and so are a partly tested state and an unuse
     write_file("tank.rules", rules)
     expect run_command("advise tank.rules batch=1100") == CommandResult { stdout: expected }
   })
-}
-
-fn replayed(rules: Str, log: Str, options: Str = "") -> CommandResult {
-  write_file("a.rules", rules)
-  write_file("log.csv", log)
-  run_command("replay a.rules log.csv {options}")
 }
 
 const chained_log = """
@@ -839,173 +822,5 @@ test "lost output has its own exit code" with scenarios {
     )
     process.close_output()
     expect process.wait_for_exit(1m) == 3
-  })
-}
-
-test "advise prints what the model expects" (seed: u64, input_count: InputCount) with scenarios {
-  var rng = random.new(seed)
-  model = draw_model(edit rng, input_count)
-  source = model.source(edit rng)
-  readings = model.draw_readings(edit rng)
-  var arguments =
-    model.of_kind(:input).map(input => "{model.scales[input].name}={readings[input].decimal()}")
-  rng.shuffle(edit arguments)
-  with_tool(() => {
-    write_file("drawn.rules", source)
-    result = run_command("advise drawn.rules {arguments.join(" ")}")
-    expect squeezed(result.stdout) == expected_advice(model, readings)
-    expect result.exit_code
-      == Int(not model.of_kind(:output).all(output => model.is_covered(output, readings)))
-  })
-}
-
-fn first_broken_chain(model: Model, source: Str) -> Text? {
-  var forgotten = List<Text>(), ignored = List<Text>()
-  for index, line in source.lines() {
-    rule = model.rules.first_where(each => line.starts_with("rule {each.name}:")) else continue
-    for word in model.forgotten_words(rule.premise) {
-      forgotten.push("{index + 1}: no rule concludes `{model.word_text(word)}`")
-    }
-
-    for state in model.ignored_states(rule) {
-      ignored.push("{index + 1}: no rule tests `{model.scales[state].name}`")
-    }
-  }
-
-  forgotten.first() else ignored.first()
-}
-
-test "a file is refused just when a chain lacks either half, and the first is named" (
-  seed: u64,
-  input_count: InputCount,
-) with scenarios {
-  var rng = random.new(seed)
-  model = draw_draft(edit rng, input_count)
-  source = model.source(edit rng)
-  arguments = model.of_kind(:input)
-    .map(input => "{model.scales[input].name}={model.scales[input].low().decimal()}")
-  with_tool(() => {
-    write_file("drawn.rules", source)
-    for command in ["advise drawn.rules {arguments.join(" ")}", "gaps drawn.rules"] {
-      result = run_command(command)
-      if first_broken_chain(model, source) is some(mistake) {
-        expect result == refused("drawn.rules:{mistake}")
-      } else {
-        expect result.stderr == "" and not result.stdout.is_empty()
-      }
-    }
-  })
-}
-
-// Readings to try: some at random, and lines through a few samples, which cross all their limits.
-fn draw_probes(edit rng: random.Rng, model: Model, found: [PrintedGap]) -> List<List<Number>> {
-  var probes = List.filled_by(30, _ => model.draw_readings(edit rng))
-  for _ in 0..min(found.size, 3) {
-    sample = found[rng.below(found.size)].sample
-    for input in model.of_kind(:input) {
-      for reading in model.scales[input].probes() {
-        probes.push(sample[..input] + [reading] + sample[input + 1..])
-      }
-    }
-  }
-
-  probes
-}
-
-test "the samples and limits that gaps prints are the model's uncovered conditions" (
-  seed: u64,
-  input_count: InputCount,
-) with scenarios {
-  var rng = random.new(seed)
-  model = draw_model(edit rng, input_count)
-  source = model.source(edit rng)
-  with_tool(() => {
-    write_file("drawn.rules", source)
-    result = run_command("gaps drawn.rules")
-    expect result.exit_code == Int(result.stdout.contains("No rule applies"))
-    reports = result.stdout.split_text("\n\n").list()
-    expect reports.size == model.of_kind(:output).size
-    for at, output in model.of_kind(:output) {
-      found = read_gaps(model, output, reports[at])
-      for gap in found {
-        expect gap.stands_for(gap.sample) and not model.is_covered(output, gap.sample)
-        expect gap.limits.all(limit => model.scales[limit.input].marks.has(limit.number))
-      }
-
-      for readings in draw_probes(edit rng, model, found) {
-        expect found.count(gap => gap.stands_for(readings))
-          == Int(not model.is_covered(output, readings))
-      }
-
-      if rng.choice(found) is some(gap) {
-        expect squeezed(run_command("advise drawn.rules {gap.arguments}").stdout)
-          .has("{model.scales[output].name} no setting, because no rule applies")
-      }
-    }
-  })
-}
-
-test "replay prints the rows and the summary that the model expects" (
-  seed: u64,
-  input_count: InputCount,
-) with scenarios {
-  var rng = random.new(seed)
-  model = draw_model(edit rng, input_count)
-  rows = draw_rows(edit rng, model)
-  (source, log) = (model.source(edit rng), log_source(edit rng, model, rows))
-  with_tool(() => {
-    exit_code = expected_exit_code(model, rows)
-    expect replayed(source, log) == CommandResult { exit_code, stdout: expected_rows(model, rows) }
-    summary = replayed(source, log, "--summary")
-    expect squeezed(summary.stdout) == expected_summary(model, rows)
-    expect summary.exit_code == exit_code
-  })
-}
-
-test "advise agrees with each row, with any valid readings in place of the bad ones" (
-  seed: u64,
-  input_count: InputCount,
-) with scenarios {
-  var rng = random.new(seed)
-  model = draw_model(edit rng, input_count)
-  rows = draw_rows(edit rng, model)
-  with_tool(() => {
-    lines = replayed(model.source(edit rng), log_source(edit rng, model, rows)).stdout
-      .lines()
-      .map(line => copy line)
-    write_file("shuffled.rules", model.source(edit rng))
-    for at, row in rows {
-      others = model.draw_readings(edit rng)
-      arguments = model.of_kind(:input).map(input => {
-        reading = if row.lost.has(input) { others[input] } else { row.readings[input] }
-        "{model.scales[input].name}={reading.decimal()}"
-      })
-
-      advised = squeezed(run_command("advise shuffled.rules {arguments.join(" ")}").stdout)
-      for output, cells in lines[at + 1].split(',').list()[1..].chunks(2).list() {
-        if cells[1].starts_with("bad reading") {
-          expect cells[0] == "" and not row.lost.is_empty()
-        } else {
-          expect advised[output + 1].words().get(1) == if cells[0] == "" { "no" } else { cells[0] }
-        }
-      }
-    }
-  })
-}
-
-test "a damaged log is refused at a line or replayed, and never panics" (
-  position: u16,
-  new_byte: u8?,
-) with scenarios {
-  var bytes = copy paint_log().bytes
-  at = Int(position) % bytes.size
-  if new_byte is some(byte) { bytes[at] = byte } else { bytes.truncate(at) }
-  with_tool(() => {
-    result = replayed(paint_rules(), bytes.utf8_lossy(), each("", "--summary"))
-    if result.exit_code == 2 {
-      expect result.stdout == "" and result.stderr.starts_with("shades: log.csv:")
-    } else {
-      expect result.exit_code is 0 | 1 and result.stderr == "" and not result.stdout.is_empty()
-    }
   })
 }
