@@ -17,3 +17,11 @@ pub fn replayed(rules: Str, log: Str, options: Str = "") -> CommandResult {
   write_file("log.csv", log)
   run_command("replay a.rules log.csv {options}")
 }
+
+// These take the rules from paint.rules, and the log from log.csv.
+pub const paint_commands: List<Text> = [
+  "advise paint.rules batch=1500 surface=5 temperature=60",
+  "gaps paint.rules",
+  "replay paint.rules log.csv",
+  "replay paint.rules log.csv --summary",
+]
