@@ -1,6 +1,6 @@
 // What `advise` prints, for outputs with no step.
 import server/scenarios { CommandResult, run_command, write_file }
-import ./tool { with_tool }
+import ./tool { refused, with_tool }
 
 test "advise prints the settings, the rules' strengths and the readings" with scenarios {
   expected = """
@@ -110,5 +110,54 @@ test "each output has its own places, and a word that doesn't apply counts" with
   with_tool(() => {
     write_file("tank.rules", rules)
     expect run_command("advise tank.rules surface=20") == CommandResult { stdout: expected }
+  })
+}
+
+test "a tie rounds to the even digit, and zero has no minus sign" with scenarios {
+  rules = """
+    input -dp from 0 to 10
+      high: rises from 0 to 10
+    input foam from 0 to 10
+      low: falls from 1 to 3
+      high: rises from 6 to 8
+    input heat from 0 to 10
+      warm: rises from 2 to 4
+    output down from 0 to 20
+      some: rises from 0 to 2, falls from 3 to 7
+    output up from 0 to 20
+      some: rises from 0 to 5, falls from 10 to 11
+    output trim from -20 to 20
+      level: rises from -10 to 0, falls from 0 to 10
+      less: rises from -12 to -11, falls from -11 to -10
+    rule main: if heat is warm then down is some and up is some and trim is level
+    rule faint: if -dp is high then trim is less
+    """
+  expected = """
+    Settings
+      down  3.12 (exactly 25/8)
+      up    6.38 (exactly 51/8)
+      trim  0.00 (exactly -21989/10001999)
+
+    Rule strengths
+      main   ██████████  1       down is some and up is some and trim is level
+      faint  █░░░░░░░░░  1/1000  trim is less
+
+    Readings
+      -dp   0.01  1/1000 high
+      foam  4.5   none of its words
+      heat  5     1 warm
+
+    """
+  with_tool(() => {
+    write_file("a.rules", rules)
+    expect run_command("advise a.rules -- -dp=0.010 heat=+5 foam=4.5")
+      == CommandResult { stdout: expected }
+  })
+}
+
+test "a reading just outside its range is refused" with scenarios {
+  with_tool(() => {
+    expect run_command("advise paint.rules batch=2000.001 surface=11 temperature=41")
+      == refused("`batch` is 2000.001, outside its range of 0 to 2000")
   })
 }

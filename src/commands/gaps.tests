@@ -72,3 +72,40 @@ test "a sample that begins with a dash is passed after --" with scenarios {
     expect run_command("advise dash.rules -- -x=1").exit_code == 1
   })
 }
+
+test "stretches of an input stay apart unless all their later gaps are the same" with scenarios {
+  rules = """
+    input x from 0 to 10
+      high: rises from 5 to 6
+    input y from 0 to 10
+      mid: rises from 3 to 4, falls from 6 to 7
+      high: rises from 6 to 7
+    output stirring from 0 to 1
+      up: rises from 0 to 1
+    output cooling from 0 to 1
+      on: rises from 0 to 1
+    output vent from 0 to 1
+      open: rises from 0 to 1
+    rule a: if y is mid then stirring is up
+    rule b: if x is high and y is high then stirring is up
+    rule c: if x is high or x is not high then cooling is on
+    """
+  expected = """
+    No rule applies to stirring in these conditions:
+      sample       stands for
+      x=2.5 y=1.5  x <= 5, y <= 3
+      x=2.5 y=8.5  x <= 5, y >= 7
+      x=7.5 y=1.5  x > 5, y <= 3
+
+    Some rule applies to cooling in every condition.
+
+    No rule applies to vent in these conditions:
+      sample   stands for
+      x=5 y=5  all readings
+
+    """
+  with_tool(() => {
+    write_file("a.rules", rules)
+    expect run_command("gaps a.rules") == CommandResult { exit_code: 1, stdout: expected }
+  })
+}

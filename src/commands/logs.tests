@@ -44,6 +44,36 @@ test "ditto marks are refused, and don't swallow a row" with scenarios {
   })
 }
 
+test "a short row is refused at its own line, ahead of later ditto marks" with scenarios {
+  log = """
+    time,note,batch,surface,temperature
+    a,"Lid off,
+    then on",1240,11,41
+
+    b,,1240,11
+    c,",1240,11,41
+    d,",1240,11,41
+
+    """
+  with_tool(() => {
+    expect replayed(paint_rules(), log)
+      == refused("log.csv:5: the row has 4 cells, but the heading has 5")
+  })
+}
+
+test "an open quote with text after it isn't called a ditto mark" with scenarios {
+  log = """
+    time,batch,surface,temperature,note
+    a,1240,11,41,
+    b,1240,11,41,"Lid off
+    c,1240,11,41,
+
+    """
+  with_tool(() => {
+    expect replayed(paint_rules(), log, "--summary") == refused("log.csv:3: a quote isn't closed")
+  })
+}
+
 test "joined logs are refused at a heading that moves the inputs" with scenarios {
   log = """
     time,batch,surface,temperature
@@ -74,6 +104,26 @@ test "sound notes are accepted, and so is a second heading that moves no input" 
     b,20.00,loosen at 1
     time,,bad reading: batch surface temperature
     c,2.44,loosen at 3/5
+
+    """
+  with_tool(() => {
+    expect replayed(paint_rules(), log) == CommandResult { exit_code: 1, stdout: expected }
+  })
+}
+
+test "a row with a good reading or a misspelled name isn't a second heading" with scenarios {
+  log = """
+    time,batch,surface,temperature,a,b,c
+    t1,,,41,batch,surface,temperature
+    time,Batch,temperature,surface,,,
+    t2,1240,11,41,,,
+
+    """
+  expected = """
+    time,stirring,stirring why
+    t1,,bad reading: batch surface
+    time,,bad reading: batch surface temperature
+    t2,2.44,loosen at 3/5
 
     """
   with_tool(() => {

@@ -15,6 +15,18 @@ const tank = """
     faster: rises from 0 to 20, falls from 20 to 40
   """
 
+// This takes up lines 1 to 8.
+const two_states = """
+  input batch from 0 to 2000
+    thick: rises from 1000 to 1400
+  state risk
+    high
+  state flow
+    sluggish
+  output stirring from -60 to 60
+    slower: falls from -20 to 0
+  """
+
 // Ends with the word `frothy`, on line 5.
 const foam = """
   output stirring in rpm from -60 to 60
@@ -70,6 +82,33 @@ test "an output's word needs a rule too, if it's tested" with scenarios {
     write_file("tank.rules", "{tank}\n{rule}")
     expect run_command("gaps tank.rules")
       == refused("tank.rules:9: no rule concludes `stirring is slower`")
+  })
+}
+
+test "a word with no rule is reported ahead of an earlier state with no test" with scenarios {
+  rules = """
+    {two_states}
+    rule spot: if batch is thick then risk is high
+    rule ease: if flow is sluggish then stirring is slower
+    """
+  with_tool(() => {
+    write_file("tank.rules", rules)
+    expect run_command("gaps tank.rules")
+      == refused("tank.rules:10: no rule concludes `flow is sluggish`")
+  })
+}
+
+test "a circle is reported ahead of either missing half of a chain" with scenarios {
+  rules = """
+    {two_states}
+    rule spot: if flow is sluggish then risk is high
+    rule ease: if stirring is slower then stirring is slower
+    """
+  circle = "`stirring is slower` depends on `stirring is slower`"
+  with_tool(() => {
+    write_file("tank.rules", rules)
+    expect run_command("advise tank.rules batch=1200")
+      == refused("tank.rules:10: the rules go in a circle: {circle}")
   })
 }
 
