@@ -4,7 +4,7 @@ import ./helpers { as_fraction }
 import ./model { InputCount, draw_model }
 import ./rulebook
 
-// The words are numbered from 0: a, b and c are high, and then the alarm is on.
+// The words are numbered from 0: a, b and c are high, the alarm is on, and y is more.
 fn question(rules: Str) -> Coverage {
   inputs = ["a", "b", "c"].map(name => "input {name} from 0 to 9\n high: rises from 2 to 8\n")
   book = rulebook.parse(
@@ -38,6 +38,15 @@ test "a state is forgotten once it can't matter" {
     rule other: if b is high then y is more
     """)
   expect chained.given([0], [:not_at_all]) == question("rule other: if b is high then y is more")
+}
+
+test "a question depends on just the words that can still reach the output" {
+  chained = question("""
+    rule warn: if c is not high then alarm is on
+    rule act: if a is high and alarm is on then y is more
+    """)
+  expect chained.words() == Set.of([0, 2, 3, 4])
+  expect chained.given([2], [:partly]).words() == Set.of([0, 4])
 }
 
 test "once every input is given, the answer is the model's" (seed: u64, input_count: InputCount) {

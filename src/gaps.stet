@@ -54,8 +54,8 @@ pub fn find(book: Rulebook, output: Variable) -> List<Gap> {
   }
 
   question = Coverage(book, output)
-  distances = question.distances()
-  axes = book.vocabulary.inputs.map(input => axis_of(input, distances))
+  (relevant, distances) = (question.words(), question.distances())
+  axes = book.vocabulary.inputs.map(input => axis_of(input, relevant, distances))
   var verdicts = Verdicts {}
   gaps = gaps_from(axes, 0, question, edit verdicts)
   prove every at, input in book.vocabulary.inputs { axes[at].is_for(input) }
@@ -86,11 +86,11 @@ pub fn sample_of(gap: Gap) -> List<Fraction> {
   gap.map(stretch => stretch.sample())
 }
 
-fn axis_of(input: Variable, distances: Map<Size, Int>) -> Axis {
+fn axis_of(input: Variable, relevant: Set<Size>, distances: Map<Size, Int>) -> Axis {
   proved require every _, shape in input.shapes { shape.fits(input.range) }
   claim result.is_for(input)
 
-  words = input.shapes.keys().filter(word => distances.has(word))
+  words = input.shapes.keys().filter(word => relevant.has(word))
   zones = zones_of(input.range, words.map(word => input.shapes[word]))
   distance = words.filter_map(word => distances.get(word)).max()
   Axis { whole: Stretch.whole(input.range), words, zones, distance }
