@@ -1,5 +1,5 @@
-// Guesses at which input to ask about next. They only steer a search, so a poor one costs time and
-// can't change an answer.
+// Guesses at which input to ask about next. They only steer the search in comparison.stet, so a
+// poor weight or distance costs time and can't change an answer.
 part of coverage
 
 // Adds each word that the answer depends on, with a guess at how likely it is to settle it.
