@@ -2,10 +2,8 @@
 import csv
 import unicode
 import ./advice { BadReading }
+import ./mistake { Mistake }
 import ./vocabulary { Variable }
-
-// Something that's wrong with a log as a whole. A bad reading isn't one of these.
-pub data BadLog { line: Int, message: Text }
 
 // There's a cell for each input, in the order of their declarations, without the spaces around it.
 pub data Row { label: Text, cells: List<Text> }
@@ -24,7 +22,7 @@ pub fn parse(inputs: [Variable], source: Str) -> BatchLog {
       "{e.kind.message()}"
     }
 
-    fail BadLog { line: e.line, message }
+    fail Mistake { line: e.line, message }
   }
 }
 
@@ -53,7 +51,7 @@ fn up_to_closing_quote(text: Str) -> Str {
 
 fn read_rows(inputs: [Variable], source: Str) -> BatchLog {
   var reader = csv.reader(source, ',')
-  if not reader.next() { fail BadLog { line: 1, message: "the log has no rows" } }
+  if not reader.next() { fail Mistake { line: 1, message: "the log has no rows" } }
   (heading_line, width) = (reader.line, reader.row.size)
   label_heading = read_label(reader)
   columns = find_columns(inputs, reader)
@@ -79,13 +77,13 @@ fn read_rows(inputs: [Variable], source: Str) -> BatchLog {
   }
 
   if rows.is_empty() {
-    fail BadLog { line: heading_line, message: "the log has no rows" }
+    fail Mistake { line: heading_line, message: "the log has no rows" }
   }
 
   BatchLog { label_heading, rows }
 }
 
-fn mistake(reader: csv.Reader, message: Str) -> BadLog { BadLog { line: reader.line, message } }
+fn mistake(reader: csv.Reader, message: Str) -> Mistake { Mistake { line: reader.line, message } }
 
 fn read_label(reader: csv.Reader) -> Text {
   label = reader.row[0]

@@ -1,5 +1,5 @@
 import random
-import ./helpers { paint_rules }
+import ./helpers { paint_rules, refusal_of }
 import ./rulebook
 
 const heading = "time,batch,surface,temperature\n"
@@ -10,8 +10,7 @@ fn parse_log(source: Str) -> BatchLog {
 }
 
 fn refusal(source: Str) -> Text {
-  _ = parse_log(source) catch BadLog(bad) { return "{bad.line}: {bad.message}" }
-  "accepted"
+  refusal_of(() => { _ = parse_log(source) })
 }
 
 test "columns are matched by name in any order, and the rest are ignored" {

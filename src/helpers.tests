@@ -4,8 +4,8 @@ import ./decimals
 import ./degree { Degree }
 import ./exact { Number }
 import ./fraction { Fraction }
+import ./mistake { Mistake }
 import ./range { Range }
-import ./tokens { Mistake }
 
 pub fn ratio(top: Int, bottom: Int) -> Fraction {
   Fraction(Integer.from_int(top), Integer.from_int(bottom))

@@ -5,12 +5,12 @@ import system
 import ./advice { BadReading }
 import ./batch_log { BatchLog }
 import ./gaps
+import ./mistake { Mistake }
 import ./replay
 import ./replay_report
 import ./report
 import ./rulebook { Rulebook }
 import ./summary { Summary }
-import ./tokens { Mistake }
 
 // Blends loosely worded mixing rules into stirrer settings.
 type Command =
@@ -29,18 +29,28 @@ ReplayOptions is cli.Cli
 // What to print, and whether the rules covered all that was asked about.
 data Answer { text: Text, is_covered: Bool }
 
-// The message begins with the log's name and line.
-data RefusedLog { message: Text }
+// A Mistake's message, with the file's name and any line in front of it.
+data RefusedFile { message: Text }
 
 fn answer_for(command: Command) -> Answer {
-  book = rulebook.parse(io.read_text(rules_file(command).path()))
   match command {
-    :advise(_, readings) => advise(book, readings)
-    :gaps(_) => list_gaps(book)
-    :replay(_, file, options) => {
-      log = read_log(book, file)
+    :advise(rules, readings) => advise(read_rules(rules), readings)
+    :gaps(rules) => list_gaps(read_rules(rules))
+    :replay(rules, log_file, options) => {
+      book = read_rules(rules)
+      log = read_file(log_file, source => batch_log.parse(book.vocabulary.inputs, source))
       if options.summary { summarize(book, log) } else { list_rows(book, log) }
     }
+  }
+}
+
+fn read_rules(file: cli.File) -> Rulebook { read_file(file, rulebook.parse) }
+
+fn read_file<T: Owned>(file: cli.File, parse: fn(Str) -> T fails Mistake) -> T {
+  source = io.read_text(file.path())
+  parse(source) catch mistake {
+    line = if mistake.line is some(number) { ":{number}" } else { "" }
+    fail RefusedFile { message: "{file.text()}{line}: {mistake.message}" }
   }
 }
 
@@ -61,13 +71,6 @@ fn list_gaps(book: Rulebook) -> Answer {
   }
 
   Answer { text: reports.join("\n"), is_covered }
-}
-
-fn read_log(book: Rulebook, file: cli.File) -> BatchLog {
-  source = io.read_text(file.path())
-  batch_log.parse(book.vocabulary.inputs, source) catch bad {
-    fail RefusedLog { message: "{file.text()}:{bad.line}: {bad.message}" }
-  }
 }
 
 fn list_rows(book: Rulebook, log: BatchLog) -> Answer {
@@ -94,12 +97,6 @@ fn summarize(book: Rulebook, log: BatchLog) -> Answer {
   }
 }
 
-fn rules_file(command: Command) -> read cli.File {
-  match command {
-    :advise(rules, _) | :gaps(rules) | :replay(rules, _, _) => rules
-  }
-}
-
 fn refuse(message: Str) -> u8 { io.report(2, "shades: {system.unquoted_line(message)}") }
 
 fn main() -> u8 {
@@ -107,12 +104,8 @@ fn main() -> u8 {
   answer = answer_for(command) catch failure {
     return match failure {
       io.Error(e) => refuse(e.unquoted())
-      Mistake(mistake) => {
-        line = if mistake.line is some(number) { ":{number}" } else { "" }
-        refuse("{rules_file(command).text()}{line}: {mistake.message}")
-      }
       BadReading(bad) => refuse(bad.message)
-      RefusedLog(refused) => refuse(refused.message)
+      RefusedFile(refused) => refuse(refused.message)
     }
   }
 

@@ -1,6 +1,7 @@
 // Reads a whole rule file: its declarations, and the rules that use them.
 import ./inference { Chain, Circle, Condition, Link, mentions }
-import ./tokens { Mistake, Tokens, split_lines }
+import ./mistake { Mistake }
+import ./tokens { Tokens, split_lines }
 import ./vocabulary { Role, Vocabulary }
 
 pub data Rule { name: Text, line: Int, condition: Condition, conclusions: List<Size> }

@@ -2,9 +2,7 @@
 import unicode
 import ./decimals
 import ./fraction { Fraction }
-
-// Something that's wrong with a rule file, which may be at one of its lines.
-pub data Mistake { line: Int?, message: Text }
+import ./mistake { Mistake }
 
 data Token { text: Text, line: Int }
 

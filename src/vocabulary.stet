@@ -2,9 +2,10 @@
 import ./decimals
 import ./dial { Dial, is_multiple }
 import ./fraction { Fraction }
+import ./mistake { Mistake }
 import ./range { Range, is_within }
 import ./shape { Shape }
-import ./tokens { Mistake, Tokens }
+import ./tokens { Tokens }
 
 // An input is measured, an output is set, and a state only links one rule to another.
 pub type Role = input | state | output
