@@ -102,6 +102,11 @@ test "a cell that holds only a line end is two ditto marks" {
   expect refusal("\"\n\",batch,surface,temperature\na,1,2,3") == "1: {ditto_message}"
 }
 
+test "a ditto mark is reported ahead of whatever it does to the rest of its row" {
+  below = each("b,1,2,3", "b,\"1\",2,3", "b,\",2", "b,\",2\",3", "b,\",2\r3")
+  expect refusal("{heading}\"a\tb\",\"1\n\",\",3\n{below}") == "3: {ditto_message}"
+}
+
 test "a mistake before a ditto mark is reported first" {
   marks = "b,\",2,3\nc,\",2,3\n"
   expect refusal("{heading}a,1,2\n{marks}") == "2: the row has 3 cells, but the heading has 4"
