@@ -61,6 +61,27 @@ pub fn parse_reading(input: Variable, text: Str) -> Fraction {
   reading
 }
 
+// The reading in a log's cell, or none if it's bad, which is when `advise` would refuse it.
+pub fn valid_reading(input: Variable, cell: Str) -> Fraction? {
+  claim (result is none) == is_bad(cell, input)
+  claim if result is some(reading) { is_written(reading, cell) }
+
+  parse_reading(input, cell) catch BadReading(_) { none }
+}
+
+// The cell isn't a plain decimal within the input's range.
+pub spec fn is_bad(cell: [u8], input: Variable) -> Bool {
+  written = decimals.meaning(cell) else return true
+  not is_at_most(input.range.low.value(), written)
+    or not is_at_most(written, input.range.high.value())
+}
+
+pub spec fn is_written(reading: Fraction, cell: [u8]) -> Bool {
+  decimals.meaning(cell) is some(written)
+    and written.bottom > 0
+    and is_equal(reading.value(), written)
+}
+
 pub fn advise(book: Rulebook, readings: [Fraction]) -> Advice {
   require readings.size == book.vocabulary.inputs.size
   claim result.readings == readings

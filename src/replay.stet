@@ -2,13 +2,15 @@
 part proofs/replay
 
 import parallel
-import ./advice { Advice, BadReading, Setting, advise, belongs_to, follows_readings, follows_rules }
+import ./advice {
+  Advice, Setting, advise, belongs_to, follows_readings, follows_rules, is_bad, is_written,
+  valid_reading,
+}
 import ./batch_log { Row }
-import ./decimals
 import ./degree { Degree, value_of }
 import ./fraction { Fraction }
 import ./inference { Link, truth }
-import ./ratio { is_at_most, is_equal }
+import ./ratio { is_equal }
 import ./rulebook { Rule, Rulebook }
 import ./sources { Inputs, Sources, is_traced, reaches }
 import ./vocabulary { Variable }
@@ -85,14 +87,6 @@ fn read_cells(inputs: [Variable], cells: [Text]) -> (List<Fraction>, List<Size>)
   (readings, bad)
 }
 
-// A reading is bad if `advise` would refuse it.
-fn valid_reading(input: Variable, cell: Str) -> Fraction? {
-  claim (result is none) == is_bad(cell, input)
-  claim if result is some(reading) { is_written(reading, cell) }
-
-  advice.parse_reading(input, cell) catch BadReading(_) { none }
-}
-
 fn withhold(book: Rulebook, sources: Sources, given: Advice, bad: [Size]) -> Outcome {
   proved require sources.are_of(book), given.settings.size == book.vocabulary.outputs.size
   claim result.agrees_with(given, book), result.withholds_just(bad, sources)
@@ -114,19 +108,6 @@ fn verdict_for(setting: Setting?, take bad: List<Size>) -> Verdict {
 }
 
 // The rest is for claims.
-
-// The cell isn't a plain decimal within the input's range.
-spec fn is_bad(cell: [u8], input: Variable) -> Bool {
-  written = decimals.meaning(cell) else return true
-  not is_at_most(input.range.low.value(), written)
-    or not is_at_most(written, input.range.high.value())
-}
-
-spec fn is_written(reading: Fraction, cell: [u8]) -> Bool {
-  decimals.meaning(cell) is some(written)
-    and written.bottom > 0
-    and is_equal(reading.value(), written)
-}
 
 // These are the row's own readings, with any numbers in place of its bad ones.
 spec fn fills_in(readings: [Fraction], inputs: [Variable], cells: [Text]) -> Bool {
