@@ -9,7 +9,8 @@ import ./fraction { Fraction }
 import ./inference { is_outcome, truth }
 import ./range { is_within }
 import ./ratio { is_at_most, is_equal }
-import ./rulebook { Rule, Rulebook }
+import ./rule { Rule }
+import ./rulebook { Rulebook }
 import ./vocabulary { Variable, Vocabulary, have_own_names }
 
 pub data BadReading { message: Text }

@@ -8,6 +8,7 @@ import ./advice { follows_book, some_rule_applies }
 import ./degree { Degree, value_of }
 import ./fraction { Fraction }
 import ./inference { Condition, Link, truth }
+import ./rule { can_conclude }
 import ./rulebook { Rulebook }
 import ./vocabulary { Variable, is_well_declared }
 import ./zones { Level, level_in }
@@ -67,7 +68,7 @@ fn definitions_of(book: Rulebook) -> List<Definition> {
 
   for word, links in concluding {
     // The group has just the word's own links, so the word's level is the highest of theirs.
-    prove rulebook.can_conclude(word, book.vocabulary)
+    prove can_conclude(word, book.vocabulary)
     prove every link in links { book.chain.links.has(link) and link.conclusion == word }
     prove every levels: List<Int> {
       if follows_links(levels, book) { is_highest(word, links, levels) }

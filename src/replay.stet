@@ -11,7 +11,8 @@ import ./degree { Degree, value_of }
 import ./fraction { Fraction }
 import ./inference { Link, truth }
 import ./ratio { is_equal }
-import ./rulebook { Rule, Rulebook }
+import ./rule { Rule }
+import ./rulebook { Rulebook }
 import ./sources { Inputs, Sources, is_traced, reaches }
 import ./vocabulary { Variable }
 

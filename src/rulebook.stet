@@ -1,10 +1,10 @@
 // Reads a whole rule file: its declarations, and the rules that use them.
-import ./inference { Chain, Circle, Condition, Link, mentions }
+import ./inference { Chain, Circle, Link, mentions }
 import ./mistake { Mistake }
-import ./tokens { Tokens, split_lines }
-import ./vocabulary { Role, Vocabulary }
-
-pub data Rule { name: Text, line: Int, condition: Condition, conclusions: List<Size> }
+import ./rule { Rule, concludes_no_input, read_rule }
+import ./sections { split_sections }
+import ./tokens { Tokens }
+import ./vocabulary { Vocabulary }
 
 pub type Rulebook {
   pub readonly vocabulary: Vocabulary,
@@ -57,28 +57,13 @@ spec fn is_concluded(word: Int, rules: [Rule]) -> Bool {
   any rule in rules { rule.conclusions.has(word) }
 }
 
-pub spec fn concludes_no_input(rule: Rule, vocabulary: Vocabulary) -> Bool {
-  every word in rule.conclusions { can_conclude(word, vocabulary) }
-}
-
-pub spec fn can_conclude(word: Size, vocabulary: Vocabulary) -> Bool {
-  word < vocabulary.words.size and vocabulary.words[word].role is not :input
-}
-
-// A line that begins with `input`, `state`, `output` or `rule`, and those below it until the next.
-// A rule has no role.
-data Section { role: Role?, heading: Tokens, lines: List<Tokens> = [] }
-
 pub fn parse(source: Str) -> Rulebook {
   // Rules are read last, so that they can come before the declarations that they use.
   var vocabulary = Vocabulary(), rule_tokens = List<Tokens>()
-  var sections = split_sections(source)
-  for edit section in sections {
-    if section.role is some(role) {
-      vocabulary.declare(role, section.heading, section.lines)
-    } else {
-      for line in section.lines { section.heading.append(line) }
-      rule_tokens.push(section.heading)
+  for section in take split_sections(source) {
+    match take section {
+      :declaration(role, heading, lines) => vocabulary.declare(role, heading, lines)
+      :rule(tokens) => rule_tokens.push(tokens)
     }
   }
 
@@ -178,95 +163,4 @@ fn explain_circle(vocabulary: Vocabulary, rules: [Rule], circle: Circle) -> Mist
   ) else panic("each step of a circle comes from a rule")
   steps = words.map(word => "`{vocabulary.words[word]}`").join(" depends on ")
   Mistake { line: culprit.line, message: "the rules go in a circle: {steps}" }
-}
-
-fn split_sections(source: Str) -> List<Section> {
-  var sections = List<Section>(), lines = split_lines(source)
-  for edit line in lines {
-    role = Role.all.first_where(each => line.peek() == each.name)
-    if line.eat(role?.name else "rule") {
-      sections.push(Section { role, heading: line })
-    } else {
-      edit last = sections.last() else fail line.unexpected("`input`, `state`, `output` or `rule`")
-      last.lines.push(line)
-    }
-  }
-
-  sections
-}
-
-fn read_rule(vocabulary: Vocabulary, take tokens: Tokens) -> Rule {
-  claim if succeeds { concludes_no_input(result, vocabulary) }
-
-  line = tokens.line()
-  name = tokens.name("a name for the rule")
-  tokens.keyword(":")
-  tokens.keyword("if")
-  condition = read_condition(vocabulary, edit tokens) catch TooDeep {} {
-    fail Mistake { line, message: "the condition is nested too deeply" }
-  }
-
-  tokens.keyword("then")
-  var conclusions: List<Size> = [read_conclusion(vocabulary, edit tokens)]
-  while tokens.eat("and") {
-    conclusions.push_unique(read_conclusion(vocabulary, edit tokens))
-  }
-
-  tokens.end()
-  Rule { name, line, condition, conclusions }
-}
-
-fn read_conclusion(vocabulary: Vocabulary, edit tokens: Tokens) -> Size {
-  claim if succeeds { can_conclude(result, vocabulary) }
-
-  line = tokens.line()
-  variable = tokens.name("the name of a state or an output")
-  tokens.keyword("is")
-  word = vocabulary.find(variable, tokens.word(), line)
-  if vocabulary.words[word].role is :input {
-    fail Mistake { line, message: "`{variable}` is an input, so a rule can't conclude it" }
-  }
-
-  word
-}
-
-// People disagree about what "a and b or c" means, so that needs parentheses.
-fn read_condition(vocabulary: Vocabulary, edit tokens: Tokens) -> Condition {
-  var parts: List<Condition> = [read_part(vocabulary, edit tokens)]
-  needs_all = tokens.peek() == "and"
-  while tokens.eat(if needs_all { "and" } else { "or" }) {
-    parts.push(read_part(vocabulary, edit tokens))
-  }
-
-  if tokens.peek() is some("and" | "or") {
-    fail tokens.mistake("use parentheses to mix `and` with `or`")
-  }
-
-  join(parts, needs_all)
-}
-
-// Joins by halves, so that a long condition doesn't make a deep tree.
-fn join(parts: [Condition], needs_all: Bool) -> Condition {
-  if parts is [only] { return only }
-  left = join(parts[..parts.size / 2], needs_all)
-  right = join(parts[parts.size / 2..], needs_all)
-  if needs_all { :both(left, right) } else { :either(left, right) }
-}
-
-fn read_part(vocabulary: Vocabulary, edit tokens: Tokens) -> Condition {
-  max_depth 1000  // This only keeps the stack from overflowing.
-
-  if tokens.eat("not") { return :negated(read_part(vocabulary, edit tokens)) }
-  if tokens.eat("(") {
-    inner = read_condition(vocabulary, edit tokens)
-    tokens.keyword(")")
-    return inner
-  }
-
-  line = tokens.line()
-  variable = tokens.name("a variable's name")
-  tokens.keyword("is")
-  is_negated = tokens.eat("not")
-  word = Condition.word(vocabulary.find(variable, tokens.word(), line))
-  if is_negated { :negated(word) } else { word }
 }

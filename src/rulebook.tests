@@ -1,4 +1,5 @@
 import ./helpers { refusal_of }
+import ./inference { Condition }
 
 // This declares words 0 to 5, and takes up lines 1 to 9.
 const declarations = """
