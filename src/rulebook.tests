@@ -116,7 +116,7 @@ test "a rule that can never apply still concludes its word" {
   expect refusal(rules) == "accepted"
 }
 
-test "any other mistake is reported ahead of a forgotten rule" {
+test "any other mistake is reported ahead of a word that no rule concludes" {
   forgets = "rule a: if s is off then s is on"
   expect refusal("{forgets}\nrule b: if z is low then y is less") == "11: `z` isn't declared"
   expect refusal("{forgets}\n{forgets}") == "11: there's already a rule named `a`"
