@@ -2,10 +2,10 @@
 import tasks
 import server/scenarios
 import ./advice
+import ./advice_report
 import ./commands/tool { replayed, with_tool }
 import ./gaps
 import ./helpers { paint_log, paint_rules }
-import ./report
 import ./rulebook
 import ./zones { Stretch }
 
@@ -24,7 +24,7 @@ test "a damaged rule file is refused or used, and never panics or hangs" (
   _ = tasks.isolated(limits: tasks.Limits { cpu: :total(5s), memory: 1 << 28 }, () => {
     book = rulebook.parse(source) catch _ { return 0 }
     middles = book.vocabulary.inputs.map(input => Stretch.whole(input.range).sample())
-    _ = report.advice_report(book, advice.advise(book, middles))
+    _ = advice_report.text(book, advice.advise(book, middles))
     book.vocabulary.outputs.sum(output => gaps.find(book, output).size)
   })
 }

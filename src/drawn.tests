@@ -2,23 +2,24 @@
 import random
 import server/scenarios { CommandResult, run_command, write_file }
 import ./advice
+import ./advice_report
 import ./commands/tool { refused, replayed, with_tool }
 import ./exact { Number }
 import ./fraction { Fraction }
 import ./gaps
+import ./gaps_report
 import ./helpers { as_fraction }
 import ./log_model { draw_rows, expected_exit_code, expected_rows, expected_summary, log_source }
 import ./model { InputCount, Model, draw_draft, draw_model }
 import ./printout { PrintedGap, expected_advice, read_gaps, squeezed }
-import ./report
 import ./rulebook
 import ./zones { Stretch }
 
 fn printed(source: Str, readings: [Number]) -> List<Text> {
   book = rulebook.parse(source)
-  [report.advice_report(book, advice.advise(book, readings.map(as_fraction)))]
+  [advice_report.text(book, advice.advise(book, readings.map(as_fraction)))]
     + book.vocabulary.outputs.map(
-      output => report.gaps_report(book.vocabulary.inputs, output, gaps.find(book, output))
+      output => gaps_report.text(book.vocabulary.inputs, output, gaps.find(book, output))
     )
 }
 

@@ -1,8 +1,8 @@
 // Files with many inputs and few gaps, which have to be searched quickly.
 import random
 import tasks
+import ./gaps_report
 import ./model { InputCount, draw_model }
-import ./report
 import ./rulebook
 
 const stirring = "output stirring from 0 to 9\n slower: falls from 0 to 9"
@@ -23,7 +23,7 @@ fn quick_limits(sections: [Text]) -> List<Text> {
   reports = tasks.isolated(limits: tasks.Limits { cpu: :total(5s) }, () => {
     book = rulebook.parse(sections.join("\n"))
     book.vocabulary.outputs.map(
-      output => report.gaps_report(book.vocabulary.inputs, output, find(book, output))
+      output => gaps_report.text(book.vocabulary.inputs, output, find(book, output))
     )
   })
 

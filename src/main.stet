@@ -3,12 +3,13 @@ import cli
 import io
 import system
 import ./advice { BadReading }
+import ./advice_report
 import ./batch_log { BatchLog }
 import ./gaps
+import ./gaps_report
 import ./mistake { Mistake }
 import ./replay
 import ./replay_report
-import ./report
 import ./rulebook { Rulebook }
 import ./summary { Summary }
 
@@ -57,7 +58,7 @@ fn read_file<T: Owned>(file: cli.File, parse: fn(Str) -> T fails Mistake) -> T {
 fn advise(book: Rulebook, readings: [Text]) -> Answer {
   given = advice.advise(book, advice.parse_readings(book.vocabulary.inputs, readings))
   Answer {
-    text: report.advice_report(book, given),
+    text: advice_report.text(book, given),
     is_covered: given.settings.all(setting => setting is not none),
   }
 }
@@ -67,7 +68,7 @@ fn list_gaps(book: Rulebook) -> Answer {
   for output in book.vocabulary.outputs {
     found = gaps.find(book, output)
     if not found.is_empty() { is_covered = false }
-    reports.push(report.gaps_report(book.vocabulary.inputs, output, found))
+    reports.push(gaps_report.text(book.vocabulary.inputs, output, found))
   }
 
   Answer { text: reports.join("\n"), is_covered }

@@ -1,8 +1,9 @@
 // Lays out what came of replaying a log.
 import ./batch_log { Row }
 import ./degree { Degree }
+import ./layout { section }
 import ./replay { Outcome }
-import ./report { rounded_setting, section }
+import ./rounding { rounded_setting }
 import ./rulebook { Rulebook }
 import ./summary { Jump, Peak, Summary }
 import ./vocabulary { Variable }

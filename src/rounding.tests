@@ -3,11 +3,6 @@ import ./helpers { degree_of, ratio, span }
 import ./range { Range, between }
 import ./shape { Shape }
 
-expect bar(Degree.zero()) == "░░░░░░░░░░"
-expect bar(degree_of(1, 1000)) == "█░░░░░░░░░"
-expect bar(degree_of(3, 5)) == "██████░░░░"
-expect bar(Degree.one()) == "██████████"
-
 fn output_with(range: Range, shapes: [Shape] = []) -> Variable {
   var output = Variable { name: "y", unit: none, range, shapes: Map() }
   for word, shape in shapes { output.shapes[word] = shape }

@@ -1,5 +1,5 @@
-// Lemmas for the claims in report.stet.
-part of report
+// Lemmas for the claims in rounding.stet.
+part of rounding
 
 proof fn two_more_places_are_enough(
   printed: Ratio,
