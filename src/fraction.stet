@@ -1,4 +1,5 @@
-// Exact fractions of any size. No number in this program is rounded until it's printed.
+// Exact fractions of any size. Nothing here rounds: dial.stet moves a setting to its nearest step,
+// and decimals.stet rounds a number for printing.
 import big { Integer }
 import ./divisors { gcd, greatest_common, unsigned }
 import ./ratio { Ratio }

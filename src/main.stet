@@ -27,8 +27,9 @@ data ReplayOptions {
 Command is cli.Cli
 ReplayOptions is cli.Cli
 
-// What to print, and whether the rules covered all that was asked about.
-data Answer { text: Text, is_covered: Bool }
+// What to print, and whether every output has a setting in all that was asked about: the readings,
+// every condition, or each row of the log.
+data Answer { text: Text, sets_every_output: Bool }
 
 // A Mistake's message, with the file's name and any line in front of it.
 data RefusedFile { message: Text }
@@ -59,29 +60,29 @@ fn advise(book: Rulebook, readings: [Text]) -> Answer {
   given = advice.advise(book, advice.parse_readings(book.vocabulary.inputs, readings))
   Answer {
     text: advice_report.text(book, given),
-    is_covered: given.settings.all(setting => setting is not none),
+    sets_every_output: given.settings.all(setting => setting is not none),
   }
 }
 
 fn list_gaps(book: Rulebook) -> Answer {
-  var reports = List<Text>(), is_covered = true
+  var reports = List<Text>(), sets_every_output = true
   for output in book.vocabulary.outputs {
     found = gaps.find(book, output)
-    if not found.is_empty() { is_covered = false }
+    if not found.is_empty() { sets_every_output = false }
     reports.push(gaps_report.text(book.vocabulary.inputs, output, found))
   }
 
-  Answer { text: reports.join("\n"), is_covered }
+  Answer { text: reports.join("\n"), sets_every_output }
 }
 
 fn list_rows(book: Rulebook, log: BatchLog) -> Answer {
-  var text = replay_report.heading_line(book, log.label_heading), is_covered = true
+  var text = replay_report.heading_line(book, log.label_heading), sets_every_output = true
   replay.each_outcome(book, log.rows, (row, outcome) => {
-    if not outcome.is_covered() { is_covered = false }
+    if not outcome.sets_every_output() { sets_every_output = false }
     text += replay_report.row_line(book, row.label, outcome)
   })
 
-  Answer { text, is_covered }
+  Answer { text, sets_every_output }
 }
 
 fn summarize(book: Rulebook, log: BatchLog) -> Answer {
@@ -94,7 +95,7 @@ fn summarize(book: Rulebook, log: BatchLog) -> Answer {
 
   Answer {
     text: replay_report.summary_report(book, log.rows, summary),
-    is_covered: summary.is_covered(),
+    sets_every_output: summary.sets_every_output(),
   }
 }
 
@@ -111,5 +112,5 @@ fn main() -> u8 {
   }
 
   io.write_stdout(answer.text) catch e { return io.report(3, "shades: output was lost: {e}") }
-  if answer.is_covered { 0 } else { 1 }
+  if answer.sets_every_output { 0 } else { 1 }
 }

@@ -23,7 +23,7 @@ pub type Verdict = set(Fraction) | no_rule | bad_reading(List<Size>)
 // that's unknown has none as its strength.
 pub data Outcome { strengths: List<Degree?>, verdicts: List<Verdict> }
 
-pub fn Outcome.is_covered(self) -> Bool { @verdicts.all(verdict => verdict is :set(_)) }
+pub fn Outcome.sets_every_output(self) -> Bool { @verdicts.all(verdict => verdict is :set(_)) }
 
 // Enough rows to keep the cores busy. A whole log's strengths could fill the memory.
 const rows_at_once = 128

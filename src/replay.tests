@@ -36,7 +36,7 @@ test "an output lists just the bad inputs that it depends on" {
 }
 
 test "the ends of a range aren't bad" {
-  expect outcome_for(each("0", "-0", "+100.00"), "50", "1").is_covered()
+  expect outcome_for(each("0", "-0", "+100.00"), "50", "1").sets_every_output()
 }
 
 test "rows are passed on in order, each with its own outcome" {

@@ -74,7 +74,7 @@ pub fn Summary.add(edit self, outcome: Outcome) {
 }
 
 // Whether every output has a setting in every row.
-pub fn Summary.is_covered(self) -> Bool { @outputs.all(tally => tally.set == @row_count) }
+pub fn Summary.sets_every_output(self) -> Bool { @outputs.all(tally => tally.set == @row_count) }
 
 fn OutputTally.add(edit self, row: Size, verdict: Verdict) {
   proved require row == @verdicts.size
