@@ -22,7 +22,7 @@ These are the rules that neither SPEC.md nor README.md gives.
 - "Very", "barely" and "a little" have no built-in meaning. They're part of the word that an engineer defines.
 - A line that begins with `input`, `state`, `output` or `rule` always starts a new declaration or rule. These can come in any order, and indentation doesn't matter.
 - A file needs an output, each variable needs a word, and no two variables, rules or words of one variable share a name.
-- A step is on the first line of its output's declaration. One step in the range is enough, and with none, the file is refused at that line.
+- One step in an output's range is enough. With none, the file is refused at the first line of that output's declaration.
 - Parentheses and `not` nest up to 999 deep, which keeps the stack from overflowing.
 - Only one mistake is reported. It's the file's first of the earliest kind in this list:
   1. A control character, an invisible character or a misplaced `#`. An invisible character is named by its code, such as `U+200B`.
