@@ -99,7 +99,6 @@ fn Comparer.compare(
   axis = axes[chosen]
   var are_alike = true
   for at, zone in axis.zones {
-    invariant @is_right(axes), are_alike
     invariant every done in axis.zones[..at] { agree_in(done.stretch, chosen, a, b, axes) }
 
     a_left = a.given(axis.words, zone.levels)

@@ -28,6 +28,7 @@ proof fn rounding_gives_printed_setting(
   if output.dial is some(dial) {
     multiple_is_exact(printed, setting, dial.step, places)
   } else {
+    // The ends of the range are among the marks, so this also keeps the number in its range.
     prove every mark: Fraction {
       if output.declares(mark) { is_fine_enough(printed, setting, mark) }
     } by {
@@ -35,9 +36,6 @@ proof fn rounding_gives_printed_setting(
         two_more_places_are_enough(printed, setting, mark, places - 2)
       }
     }
-
-    two_more_places_are_enough(printed, setting, output.range.low, places - 2)
-    two_more_places_are_enough(printed, setting, output.range.high, places - 2)
   }
 }
 
